@@ -1,0 +1,87 @@
+// Finds the header fields in whatever was pasted. Headers often reach a help desk inside a ticket,
+// so they may be quoted, indented, rewrapped or double-spaced, with other text around them.
+
+const margin_bytes = ascii_set(" \t>")
+const name_bytes = ascii_set_where(c => c is 'a'..='z' | 'A'..='Z' | '0'..='9' | '-' | '_' | '.')
+
+// The name is in lower case, the value is on one line, and lines are numbered from 1.
+pub data Field { name: Text, value: Text, first_line: Int, last_line: Int }
+
+pub data Headers {
+  fields: List<Field>,
+  // These lines look like Received fields, but are in the body or inside another field.
+  stray_lines: List<Int>,
+}
+
+type Line { number: Int, indent: Int, text: Text }
+
+pub fn Field.is_received(self) -> Bool { @name == "received" }
+
+pub fn read_headers(pasted: Str) -> Headers {
+  lines = filled_lines(pasted)
+  fields = unfold(header_block(lines))
+  starts = Set.of(fields.map(field => field.first_line))
+  strays = lines.filter(line => line.is_received() and not starts.has(line.number))
+  Headers { fields, stray_lines: strays.map(line => line.number) }
+}
+
+// Returns the lines that aren't blank, without their indents and quotation marks.
+fn filled_lines(pasted: Str) -> List<Line> {
+  var lines = List<Line>()
+  plain = pasted.replace("\u{a0}", " ").replace("\u{feff}", "")
+  for index, line in plain.lines() {
+    text = line.trim_start_chars(margin_bytes)
+    if text.is_blank() { continue }
+    lines.push(Line { number: index + 1, indent: line.size - text.size, text: text.trim() })
+  }
+
+  lines
+}
+
+// The headers are the first paragraph that has a Received line. Any later ones belong to the body,
+// which may quote the journey of a different message.
+fn header_block(lines: [Line]) -> [Line] {
+  found = lines.find_where(line => line.is_received()) else return lines[..0]
+  spacing = if is_double_spaced(lines[found..]) { 2 } else { 1 }
+  var start = found, end = found + 1
+  while start > 0 and lines[start].number - lines[start - 1].number <= spacing { start -= 1 }
+  while end < lines.size and lines[end].number - lines[end - 1].number <= spacing { end += 1 }
+  lines[start..end]
+}
+
+fn is_double_spaced(lines: [Line]) -> Bool {
+  for i in 1..lines.size {
+    if lines[i].number == lines[i - 1].number + 1 { return false }
+  }
+
+  true
+}
+
+// A line that has no name continues the field before it, even if it has lost its indent.
+fn unfold(lines: [Line]) -> List<Field> {
+  margin = lines.first_where(line => line.is_received())?.indent else 0
+  var fields = List<Field>()
+  for line in lines {
+    if line.indent <= margin and line.as_field() is some(field) {
+      fields.push(field)
+    } else if not fields.is_empty() {
+      edit last = fields[fields.size - 1]
+      if not last.value.is_empty() { last.value.add(" ") }
+      last.value.add(line.text)
+      last.last_line = line.number
+    }
+  }
+
+  fields
+}
+
+fn Line.as_field(self) -> Field? {
+  (name, some(value)) = @text.cut(':') else return none
+  if name.is_empty() or name.bytes.skip(0, name_bytes) < name.size { return none }
+
+  // A rewrapped line can begin with a time or an IPv6 address, which have colons too.
+  if name[0].is_digit() or value.starts_with(":") { return none }
+  Field { name: name.lower_ascii(), value: value.trim(), first_line: @number, last_line: @number }
+}
+
+fn Line.is_received(self) -> Bool { @as_field()?.is_received() else false }

@@ -1,0 +1,32 @@
+fn fields_in(pasted: Str) -> List<Text> {
+  read_headers(pasted).fields.map(f => "{f.first_line}-{f.last_line} {f.name}={f.value}")
+}
+
+expect fields_in("").is_empty()
+expect fields_in("Hello,\nmy invoice is late.").is_empty()
+
+test "a folded field is joined, and remembers its lines" {
+  pasted = "To: me\r\nRECEIVED:\r\n\tfrom a\r\n by b\r\nSubject:Hi\r\n"
+  expect fields_in(pasted) == ["1-1 to=me", "2-4 received=from a by b", "5-5 subject=Hi"]
+}
+
+test "headers are found inside a quoted reply" {
+  pasted = "Note: see below\n\n> Received: from a\n> \u{a0}by b\n> To: me\n>\n> Dear: you"
+  expect fields_in(pasted) == ["3-4 received=from a by b", "5-5 to=me"]
+}
+
+test "a line that lost its indent still continues its field" {
+  pasted = "Received: from a by\nfe80::1; 5 Jan 2027\n10:00:00 +0000"
+  expect fields_in(pasted) == ["1-3 received=from a by fe80::1; 5 Jan 2027 10:00:00 +0000"]
+}
+
+test "double-spaced headers end at a wider gap" {
+  pasted = "Received: from a\n\n by b\n\nReceived: by a\n\n\n\nReceived: by body"
+  expect fields_in(pasted) == ["1-3 received=from a by b", "5-5 received=by a"]
+}
+
+test "a Received line in the body or inside another field is reported, and not read" {
+  pasted = "Received: by a\nSubject: Hi\n Received: by b\n\nReceived: by c"
+  expect fields_in(pasted) == ["1-1 received=by a", "2-3 subject=Hi Received: by b"]
+  expect read_headers(pasted).stray_lines == [3, 5]
+}
