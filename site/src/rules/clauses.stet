@@ -1,0 +1,86 @@
+// Splits the value of a Received field into its clauses and its time (RFC 5321, section 4.4).
+import ./stamp { read_time }
+
+const keywords: List<Text> = ["from", "by", "via", "with", "id", "for"]
+const word_ends = ascii_set(" \t(;")
+const most_words_in_time = 8
+
+// A token is a word, a semicolon, or what's inside a pair of parentheses.
+pub data Token { text: Text, is_comment: Bool, start: Size }
+
+pub data Clauses { by_keyword: Map<Text, List<Token>>, time: Text }
+
+pub fn split_clauses(value: Str) -> Clauses {
+  tokens = tokenize(value)
+  end = find_time(value, tokens) else return Clauses { by_keyword: group(tokens), time: "" }
+  time = value[tokens[end].start..].trim_prefix(";").trim()
+  Clauses { by_keyword: group(tokens[..end]), time }
+}
+
+pub fn Clauses.tokens(self, keyword: Str) -> List<Token> { @by_keyword.get(keyword) else [] }
+
+pub fn Clauses.words(self, keyword: Str) -> List<Text> {
+  @tokens(keyword).filter(token => not token.is_comment).map(token => token.text)
+}
+
+// The time follows the last semicolon, though a few servers leave that out.
+fn find_time(value: Str, tokens: [Token]) -> Int? {
+  if tokens.find_last_where(token => not token.is_comment and token.text == ";") is some(found) {
+    return found
+  }
+
+  for i in max(0, tokens.size - most_words_in_time)..tokens.size {
+    if read_time(value[tokens[i].start..]) is :readable(_) | :no_zone { return i }
+  }
+
+  none
+}
+
+fn group(tokens: [Token]) -> Map<Text, List<Token>> {
+  var clauses = Map<Text, List<Token>>(), keyword = ""
+  for token in tokens {
+    word = token.text.lower_ascii()
+
+    // The sender chooses the word after "from", and may have chosen "by".
+    is_greeting = keyword == "from" and clauses.get("from")?.size == 0
+    if keywords.has(word) and not (token.is_comment or is_greeting or clauses.has(word)) {
+      clauses[word] = []
+      keyword = word
+    } else if edit clauses.get(keyword) is some(clause) {
+      clause.push(token)
+    }
+  }
+
+  clauses
+}
+
+fn tokenize(value: Str) -> List<Token> {
+  var tokens = List<Token>(), start: Size = 0
+  while start < value.size {
+    rest = value[start..]
+    size = match rest[0] {
+      '(' => comment_size(rest)
+      ' ' | '\t' | ';' => 1
+      else => rest.bytes.find_in(word_ends) else rest.size
+    }
+
+    is_comment = rest[0] == '('
+    text = rest[..size].trim_prefix("(").trim_suffix(")")
+    if not text.is_blank() { tokens.push(Token { text, is_comment, start }) }
+    start += size
+  }
+
+  tokens
+}
+
+// Comments nest. One that's never closed ends at the last semicolon, so that the time isn't lost.
+fn comment_size(rest: Str) -> Int {
+  var depth = 0
+  for i, byte in rest.bytes {
+    if byte == '(' { depth += 1 }
+    if byte == ')' { depth -= 1 }
+    if depth == 0 { return i + 1 }
+  }
+
+  rest.bytes.find_last(';') else rest.size
+}

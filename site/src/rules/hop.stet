@@ -1,0 +1,56 @@
+// A hop is one server's receipt of the message, as its Received field tells it.
+import addr { Addr }
+import ./clauses { split_clauses }
+import ./headers { Field }
+import ./host { Host, read_address, read_host }
+import ./sender { Sender, read_sender }
+import ./stamp { Reading, read_time }
+
+const angle_brackets = ascii_set("<>")
+
+pub data Hop {
+  field: Field,
+  server: Host?,
+  server_address: Addr?,
+  // There's no sender when one program passes the message to another on the same machine.
+  sender: Sender?,
+  protocol: Text,
+  queue_id: Text,
+  recipient: Text,
+  written_time: Text,
+  time: Reading,
+}
+
+// Each server adds its field at the top, so the journey is the Received fields from the bottom up.
+pub fn read_hops(fields: [Field]) -> List<Hop> {
+  spec received = fields.filter(field => field.is_received())
+  claim result.size == received.size
+  claim every i, hop in result { hop.field == received[received.size - 1 - i] }
+
+  fields.filter(field => field.is_received()).reversed().map(read_hop)
+}
+
+fn read_hop(field: Field) -> Hop {
+  claim result.field == field
+
+  clauses = split_clauses(field.value)
+  has_sender = clauses.by_keyword.has("from")
+  Hop {
+    field,
+    server: read_host(clauses.words("by").first() else ""),
+    server_address: clauses.tokens("by").filter_map(token => read_address(token.text)).first(),
+    sender: if has_sender { read_sender(clauses.tokens("from")) } else { none },
+    protocol: clauses.words("with").join(" "),
+    queue_id: clauses.words("id").first() else "",
+    recipient: (clauses.words("for").first() else "").trim_chars(angle_brackets),
+    written_time: clauses.time,
+    time: read_time(clauses.time),
+  }
+}
+
+// These are the name and the address that the server gave for itself.
+pub fn Hop.hosts(self) -> List<Host> {
+  [@server, @server_address.map(address => Host.address(address))].filter_map(host => host)
+}
+
+pub fn Hop.label(self) -> Text { @server?.label() else "(unnamed server)" }

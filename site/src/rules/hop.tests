@@ -1,0 +1,74 @@
+import ./headers { read_headers }
+
+fn hop_of(value: Str) -> Hop {
+  read_hop(Field { name: "received", value, first_line: 1, last_line: 1 })
+}
+
+// Returns the greeting, the name that was looked up, and the address.
+fn sender_in(clause: Str) -> Text {
+  sender = hop_of("from {clause} by mx; 5 Jan 2027 10:00 +0000").sender else return "nobody"
+  address = sender.address.map(it => "{it}")
+  [sender.greeting?.label(), sender.lookup?.label(), address].map(it => it else "-").join(" ")
+}
+
+test "every clause is read, and keywords in comments aren't" {
+  hop = hop_of(
+    "from a (a [192.0.2.1]) (using TLS with cipher X (256/256 bits); checked by nobody) "
+      + "BY MX.Example (10.0.0.7) with Microsoft SMTP Server id 4F2 via Frontend "
+      + "for <me@example.org>; Tue, 5 Jan 2027 11:00:00 +0100 (CET; winter)"
+  )
+  expect hop.hosts().map(host => host.label()) == ["mx.example", "10.0.0.7"]
+  expect (hop.protocol, hop.queue_id) == ("Microsoft SMTP Server", "4F2")
+  expect hop.recipient == "me@example.org"
+  expect hop.time.instant() == 1_799_143_200
+}
+
+test "each mail server's way of naming the sender is understood" {
+  expect sender_in("said (found [192.0.2.1])") == "said found 192.0.2.1"
+  expect sender_in("said (root@found [IPv6:2001:db8::1])") == "said found 2001:db8::1"
+  expect sender_in("said (unknown [192.0.2.1])") == "said - 192.0.2.1"
+  expect sender_in(each("said (192.0.2.1)", "said [192.0.2.1]")) == "said - 192.0.2.1"
+  expect sender_in("found ([192.0.2.1]:4021 helo=said)") == "said found 192.0.2.1"
+  expect sender_in("[192.0.2.1] (port=4021 helo=said)") == "said - 192.0.2.1"
+  expect sender_in("found (HELO said) (me@192.0.2.1)") == "said found 192.0.2.1"
+  expect sender_in("(found [192.0.2.1])") == "- found 192.0.2.1"
+  expect sender_in("said") == "said - -"
+}
+
+test "nothing that a sender says is taken for what the server saw" {
+  expect sender_in("[10.0.0.1] (unknown [192.0.2.1])") == "10.0.0.1 - 192.0.2.1"
+  expect sender_in("[192.0.2.1] (helo=[10.0.0.1])") == "10.0.0.1 - 192.0.2.1"
+  expect sender_in("unknown (HELO 10.0.0.1) (192.0.2.1)") == "10.0.0.1 - 192.0.2.1"
+  expect sender_in("said(ours [10.0.0.1]) (found [192.0.2.1])") == "said found 192.0.2.1"
+  expect sender_in("said(ours [192.0.2.9]) (found [192.0.2.1])") == "said found 192.0.2.1"
+  expect sender_in("said (ours [192.0.2.1] (may be forged))") == "said - 192.0.2.1"
+  expect sender_in("by (found [192.0.2.1])") == "by found 192.0.2.1"
+}
+
+test "a line may lack its sender, its server, its semicolon or its time" {
+  expect hop_of("by mx (Postfix, from userid 0); 5 Jan 2027 10:00 +0000").sender is none
+  expect hop_of("(qmail 12 invoked by uid 89); 5 Jan 2027 10:00 -0000").server is none
+  expect hop_of("from a by b").time == :missing
+  untidy = each(
+    "by mx with SMTP id 7 2027-01-05 10:00:00.5 +0000 UTC m=+1.5",
+    "by mx (SG) with HTTP id 7 Tue, 05 Jan 2027 10:00:00.123 +0000 (UTC)",
+    "by mx (never closed; 5 Jan 2027 10:00 +0000",
+  )
+  expect hop_of(untidy).time.instant() == 1_799_143_200
+}
+
+test "hops follow the pasted lines from the bottom up, whatever their times" (hours: List<u8>) {
+  var pasted = ""
+  for i, hour in hours {
+    pasted = "Received: by s{i};\n 5 Jan 2027 {hour % 30}:00 +0000\nX-Received: by x\n{pasted}"
+  }
+
+  hops = read_hops(read_headers(pasted).fields)
+  expect hops.map(hop => hop.label()) == List.filled_by(hours.size, i => "s{i}")
+}
+
+test "no jumble of a header's pieces causes a panic" (picks: List<u8>) {
+  pieces = ["from", "by", " ", " ", "(", ")", ";", "[", "]", "é", "helo=", "::1", "@", ".", "\n"]
+  value = picks.map(pick => pieces[Int(pick) % pieces.size]).join("")
+  expect read_hops(read_headers("Received: {value}").fields).size == 1
+}

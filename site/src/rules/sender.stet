@@ -1,0 +1,64 @@
+// Reads a "from" clause, which is a server's account of who handed it the message.
+import addr { Addr }
+import ./clauses { Token }
+import ./host { Host, is_internal, read_address, read_host }
+
+pub data Sender {
+  // This is the name that the sender gave for itself, and it can give any.
+  greeting: Host? = none,
+  // The receiver saw this address for itself, and found this name for it in the DNS.
+  address: Addr? = none,
+  lookup: Host? = none,
+}
+
+type Sighting { address: Addr, lookup: Host? }
+
+pub fn Sender.hosts(self) -> List<Host> {
+  [@greeting, @lookup, @address.map(address => Host.address(address))].filter_map(host => host)
+}
+
+// Postfix writes "greeting (lookup [address])", Exchange "greeting (address)", Exim
+// "lookup ([address] helo=greeting)" and qmail "lookup (HELO greeting) (address)".
+pub fn read_sender(tokens: [Token]) -> Sender {
+  has_word = tokens.first()?.is_comment == false
+  first = if has_word { read_host(tokens[0].text) } else { none }
+  notes = tokens[if has_word { 1 } else { 0 }..].map(words_in)
+  greeted = notes.filter_map(greeting_in).first()
+  var sightings = notes.flat_map(sightings_in)
+  if sightings.is_empty() and first is some(:address(address)) {
+    sightings.push(Sighting { address, lookup: none })
+  }
+
+  // The last outside address wins, so a sender gains nothing by slipping one into its greeting.
+  seen = sightings.reversed().max_by(sighting => not is_internal(sighting.address))
+  greeting = greeted
+    else return Sender { greeting: first, address: seen?.address, lookup: seen?.lookup }
+  lookup = if first is some(:name(_)) { first } else { none }
+  Sender { greeting: read_host(greeting), address: seen?.address, lookup }
+}
+
+fn words_in(token: Token) -> List<Text> {
+  spaced = token.text.lower_ascii().replace("(", " ").replace(")", " ").replace("helo=", "helo ")
+  spaced.words().list().map(word => Text(word))
+}
+
+fn greeting_in(words: List<Text>) -> Text? {
+  words.get((try words.find_where(word => word is "helo" | "ehlo")) + 1)
+}
+
+fn sightings_in(words: List<Text>) -> List<Sighting> {
+  var sightings = List<Sighting>()
+  for i, word in words {
+    if i > 0 and words[i - 1] is "helo" | "ehlo" { continue }
+    address = read_address(without_user(word)) else continue
+
+    // Sendmail adds "may be forged" when the name doesn't lead back to the address.
+    has_lookup = i == 1 and not words.has("forged")
+    lookup = if has_lookup { read_host(without_user(words[0])) } else { none }
+    sightings.push(Sighting { address, lookup })
+  }
+
+  sightings
+}
+
+fn without_user(word: Str) -> Str { word.cut_last('@').1 else word }
