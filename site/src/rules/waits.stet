@@ -1,0 +1,121 @@
+// Measures the waits between hops, and tells real delays from clocks that disagree. Throughout,
+// `times` has each hop's time in the order of the journey, or none where it can't be read.
+import ./stamp { Instant }
+
+// A wait counts as a delay from this many seconds.
+pub const least_delay = 60
+
+// Clocks that are merely neglected are seldom more seconds apart than this.
+const ordinary_drift = 300
+
+// A wait runs from one hop that has a time to the next. `real` is how many of its seconds no other
+// clock contradicts.
+pub data Wait { from: Size, to: Size, seconds: Int, real: Int }
+
+pub type Kind = prompt | delay | doubtful | disagreement
+
+pub fn Wait.kind(self) -> Kind {
+  claim (result == :disagreement) == (@seconds < 0)
+  claim if result == :delay { @real >= 60 }
+
+  if @seconds < 0 { return :disagreement }
+  if @real >= least_delay { return :delay }
+  if @seconds >= least_delay { :doubtful } else { :prompt }
+}
+
+pub fn measure(times: [Instant?]) -> List<Wait> {
+  claim every wait in result { is_measured(wait, times) }
+  claim result.sum(wait => wait.seconds) == (overall(times) else 0)
+  claim if are_readable(times) {
+    result.size == max(0, times.size - 1) and are_in_step(result)
+  }
+
+  var waits = List<Wait>()
+  var previous: (Size, Instant)? = none
+  for to, time in times {
+    invariant previous?.0 == times[..to].find_last_where(it => it is not none)
+    invariant if previous is some((from, start)) {
+      times[from] == start and waits.sum(wait => wait.seconds) == start - first_time(times)
+    } else {
+      waits.is_empty()
+    }
+
+    invariant if are_readable(times) { waits.size == max(0, to - 1) and are_in_step(waits) }
+
+    end = time else continue
+    if previous is some((from, start)) {
+      real = uncontradicted(start, end, times[..from], times[to + 1..])
+      waits.push(Wait { from, to, seconds: end - start, real })
+    }
+
+    previous = (to, end)
+  }
+
+  waits
+}
+
+// Returns the last readable time minus the first, or none if there aren't two.
+pub fn overall(times: [Instant?]) -> Int? {
+  first = try times.find_where(time => time is not none)
+  last = try times.find_last_where(time => time is not none)
+  if first == last { none } else { (try times[last]) - (try times[first]) }
+}
+
+// A clock that runs fast stretches the wait before it, and then later hops have times inside that
+// wait. One that runs slow does the same to the wait after it, with earlier hops. What's left is
+// the stretch in which all of them agree that the message was on its way. A time that's far outside
+// the wait, such as 1970, says nothing about it.
+fn uncontradicted(start: Instant, end: Instant, earlier: [Instant?], later: [Instant?]) -> Int {
+  claim 0 <= result <= max(0, end - start)
+  spec earlier_agree = every time in earlier { (time else start) <= start }
+  spec later_agree = every time in later { (time else end) >= end }
+  claim if earlier_agree and later_agree { result == max(0, end - start) }
+
+  var left = start, arrived = end
+  for time in earlier {
+    if time is some(seen) and seen <= end + ordinary_drift { left = max(left, seen) }
+  }
+
+  for time in later {
+    if time is some(seen) and seen >= start - ordinary_drift { arrived = min(arrived, seen) }
+  }
+
+  max(0, arrived - left)
+}
+
+// A server with the right time and the wrong zone is out by a whole number of hours.
+pub fn Wait.whole_hours(self) -> Int? {
+  hours = (@seconds.abs() + 1800) / 3600
+  if 1 <= hours <= 24 and (@seconds.abs() - hours * 3600).abs() <= 30 { hours } else { none }
+}
+
+spec fn are_readable(times: [Instant?]) -> Bool {
+  every time in times { time is not none }
+}
+
+spec fn first_time(times: [Instant?]) -> Int {
+  first = times.find_where(time => time is not none) else return 0
+  times[first] else 0
+}
+
+spec fn are_in_step(waits: [Wait]) -> Bool {
+  every i, wait in waits { wait.from == i and wait.to == i + 1 }
+}
+
+spec fn is_measured(wait: Wait, times: [Instant?]) -> Bool {
+  wait.from < wait.to < times.size
+    and times[wait.from] is some(start)
+    and times[wait.to] is some(end)
+    and wait.seconds == end - start
+    and 0 <= wait.real <= max(0, wait.seconds)
+}
+
+// When every hop has a readable time, the signed waits add up to the last time minus the first.
+pub proof fn waits_add_up(times: [Instant?]) {
+  claim if are_readable(times)
+      and times.size > 0
+      and times[0] is some(first)
+      and times[times.size - 1] is some(last) {
+    measure(times).sum(wait => wait.seconds) == last - first
+  }
+}
