@@ -1,0 +1,37 @@
+// A mark is how the technician says that some servers are hers.
+import addr { Net }
+import ./hop { Hop }
+import ./host { Host }
+
+const not_in_names = ascii_set(" \t/\\@*:,;()[]<>\"")
+
+pub type Mark = domain(Text) | network(Net)
+
+// Reads a name, a domain, an address, or a network such as 192.0.2.0/24.
+pub fn read_mark(typed: Str) -> Mark? {
+  if addr.parse_net_masked(typed.trim()) is some(network) { return :network(network) }
+  name = typed.trim().trim_prefix("*").trim_prefix("@").trim_prefix(".").trim_suffix(".")
+  labels = name.split('.').list()
+  if name.bytes.find_in(not_in_names) is not none or labels.has("") { return none }
+
+  // No name ends in a number, so that's a mistyped address.
+  if (try labels.last()).to_int() is not none { return none }
+  :domain(name.lower_ascii())
+}
+
+// A domain covers the names under it. A single word doesn't, or "com" would cover half the world.
+pub fn Mark.covers(self, host: Host) -> Bool {
+  match (self, host) {
+    (:domain(domain), :name(name)) =>
+      name == domain or (domain.has('.') and name.ends_with(".{domain}"))
+    (:network(network), :address(address)) => network.contains(address)
+    else => false
+  }
+}
+
+pub fn is_marked(host: Host, marks: [Mark]) -> Bool { marks.any(mark => mark.covers(host)) }
+
+// Says whether a hop bears the name of a marked server, which isn't to say that it's genuine.
+pub fn is_signed(hop: Hop, marks: [Mark]) -> Bool {
+  hop.hosts().any(host => is_marked(host, marks))
+}

@@ -1,0 +1,57 @@
+// Finds where trust ends. A sender can put any Received lines it likes into a message, even ones
+// that bear the technician's own names. It can't touch those that are added afterward, so trust
+// starts at the last hop and reaches back only while each server vouches for the one before it.
+import ./hop { Hop }
+import ./host { is_internal }
+import ./marks { Mark, is_marked, is_signed }
+
+// Returns the first verified hop, or `hops.size` if there's none. All before it are unverified.
+pub fn find_border(hops: [Hop], marks: [Mark]) -> Size {
+  // The border is the earliest marked server that an unbroken chain leads back to.
+  claim result <= hops.size
+  claim if result < hops.size {
+    is_signed(hops[result], marks) and is_reached(hops, result, marks)
+  }
+
+  claim every i in 0..result {
+    not (is_signed(hops[i], marks) and is_reached(hops, i, marks))
+  }
+
+  // Nothing that a stranger handed over is verified, whatever it says.
+  claim every i, hop in hops {
+    if is_from_stranger(hop, marks) { result >= i }
+  }
+
+  claim if marks.is_empty() { result == hops.size }
+
+  start = hops.find_last_where(hop => not vouches(hop, marks)) else 0
+  for i in start..hops.size {
+    if is_signed(hops[i], marks) { return i }
+  }
+
+  hops.size
+}
+
+// Says whether a hop got the message from its own machine, its own network or a marked server.
+pub fn vouches(hop: Hop, marks: [Mark]) -> Bool {
+  sender = hop.sender else return true
+  if sender.lookup is some(name) and is_marked(name, marks) { return true }
+  if sender.address is some(address) {
+    return is_internal(address) or is_marked(:address(address), marks)
+  }
+
+  // A greeting proves nothing, so it counts only when no address was recorded.
+  sender.greeting is some(greeting) and (greeting.is_loopback() or is_marked(greeting, marks))
+}
+
+spec fn is_reached(hops: [Hop], index: Int, marks: [Mark]) -> Bool {
+  every later in index + 1..hops.size { vouches(hops[later], marks) }
+}
+
+// A stranger has a public address, and neither that nor the name it was looked up as is marked.
+spec fn is_from_stranger(hop: Hop, marks: [Mark]) -> Bool {
+  sender = hop.sender else return false
+  address = sender.address else return false
+  if sender.lookup is some(name) and is_marked(name, marks) { return false }
+  address.scope() == :public and not is_marked(:address(address), marks)
+}
