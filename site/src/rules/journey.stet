@@ -1,0 +1,68 @@
+// A journey is all that can be read from one paste, before any server is marked.
+import extra/mime
+import ./handoff { Handoff, compare }
+import ./headers { Field, read_headers }
+import ./hop { Hop, read_hops }
+import ./stamp { Reading, read_time }
+import ./waits { Wait, measure, overall }
+
+// The sender wrote all of this. Its date isn't a hop's, so it's no part of the overall difference.
+pub data Origin { subject: Text, from: Text, to: Text, time: Reading }
+
+pub data Journey {
+  origin: Origin,
+  hops: List<Hop>,
+  waits: List<Wait>,
+  overall: Int?,
+  stray_lines: List<Int>,
+}
+
+pub fn read_journey(pasted: Str) -> Journey {
+  claim adds_up(result.hops, result.waits)
+  claim result.waits.sum(wait => wait.seconds) == (result.overall else 0)
+
+  headers = read_headers(pasted)
+  hops = read_hops(headers.fields)
+  times = hops.map(hop => hop.time.instant())
+  Journey {
+    origin: read_origin(headers.fields),
+    hops,
+    waits: measure(times),
+    overall: overall(times),
+    stray_lines: headers.stray_lines,
+  }
+}
+
+// When every hop has a readable time, the signed waits add up to the last time minus the first.
+spec fn adds_up(hops: [Hop], waits: [Wait]) -> Bool {
+  if hops.is_empty() or hops.any(hop => hop.time is not :readable(_)) { return true }
+  :readable(first) = hops[0].time else return false
+  :readable(last) = hops[hops.size - 1].time else return false
+  waits.sum(wait => wait.seconds) == last.instant - first.instant
+}
+
+fn read_origin(fields: [Field]) -> Origin {
+  Origin {
+    subject: text_of(fields, "subject"),
+    from: text_of(fields, "from"),
+    to: text_of(fields, "to"),
+    time: read_time(text_of(fields, "date")),
+  }
+}
+
+// An encoded value can hide a line break, which would add a line of the sender's to a report.
+fn text_of(fields: [Field], name: Str) -> Text {
+  field = fields.first_where(it => it.name == name) else return ""
+  mime.decode_header_text(field.value).words().list().join(" ")
+}
+
+pub fn Journey.wait_before(self, index: Int) -> Wait? {
+  @waits.first_where(wait => wait.to == index)
+}
+
+pub fn Journey.handoff_to(self, index: Int) -> Handoff { compare(@hops[index - 1], @hops[index]) }
+
+// Returns the seconds from the sender's date to the first hop.
+pub fn Journey.head_start(self) -> Int? {
+  (try @hops.first()?.time.instant()) - (try @origin.time.instant())
+}
