@@ -1,0 +1,33 @@
+// Says in words what each wait means.
+import ./waits { Kind, Wait }
+import ./wording { length }
+
+pub table title(kind: Kind) -> Str {
+  :prompt       => "Prompt"
+  :delay        => "Delay"
+  :doubtful     => "Probably a clock"
+  :disagreement => "Clocks disagree"
+}
+
+pub fn explain_wait(wait: Wait) -> Text {
+  [meaning(wait), zone_hint(wait), reach(wait)].filter_map(sentence => sentence).join(" ")
+}
+
+fn meaning(wait: Wait) -> Text? {
+  match wait.kind() {
+    :disagreement => "It seems to arrive before it left, so one of the two clocks is wrong."
+    :doubtful => "Time runs backward elsewhere on the way, by enough to explain this."
+    :delay if wait.real < wait.seconds => "At least {length(wait.real)} of this is real. The other {length(wait.seconds - wait.real)} may be a wrong clock."
+    else => none
+  }
+}
+
+fn zone_hint(wait: Wait) -> Text? {
+  hours = (try wait.whole_hours()).with_noun("hour", "hours")
+  "It's very close to {hours}, as it would be if a time zone were set wrong."
+}
+
+fn reach(wait: Wait) -> Text? {
+  if wait.to == wait.from + 1 { return none }
+  "It's measured from hop {wait.from + 1}, the last one with a readable time."
+}

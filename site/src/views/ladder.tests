@@ -1,0 +1,42 @@
+import test_tabs { css, open_tab }
+
+with test_tabs
+
+test "the invoice's hops keep their order, though the fifth has an earlier time" {
+  tab = open_tab("/")
+  tab.click("The late invoice")
+  expect tab.texts(css(".hop .server")) == [
+    "mail.kaveri-paper.example", "in3.postwagon.example", "queue7.postwagon.example",
+    "mx1.harborline.example", "scan.harborline.example", "mailbox.harborline.example",
+  ]
+  expect tab.texts(css(".hop .when strong"))
+    == ["08:02:11", "08:02:14", "08:02:16", "17:03:48", "17:01:40", "17:03:55"]
+  expect tab.texts(css(".hop .written"))[0] == "Its clock said 13:32:11, UTC+5:30."
+}
+
+test "each wait is signed, and a negative one is a clock disagreement" {
+  tab = open_tab("/")
+  tab.click("The late invoice")
+  expect tab.texts(css(".gap .amount")) == ["+3s", "+2s", "+9h 1m 32s", "−2m 8s", "+2m 15s"]
+  expect tab.texts(css(".meaning strong"))
+    == ["Prompt", "Prompt", "Delay", "Clocks disagree", "Probably a clock"]
+  expect tab.has_text(
+    css(".gap.kind-delay"),
+    "At least 8h 59m 24s of this is real. The other 2m 8s",
+  )
+}
+
+test "a wrong time zone isn't shown as a delay" {
+  tab = open_tab("/")
+  tab.click("The wrong clock")
+  expect tab.texts(css(".meaning strong")) == ["Probably a clock", "Clocks disagree", "Prompt"]
+  expect tab.has_text(css(".gap.kind-doubtful"), "It's very close to 3 hours")
+}
+
+test "a hop with no time stays in its place, and the wait reaches across it" {
+  tab = open_tab("/")
+  tab.click("The customs papers")
+  expect tab.texts(css(".hop .when strong")) == ["22:39:02", "22:44:09", "No time", "23:31:19"]
+  expect tab.texts(css(".gap .amount")) == ["+5m 7s", "?", "+47m 10s"]
+  expect tab.has_text(css(".ladder"), "It's measured from hop 2,")
+}
