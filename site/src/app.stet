@@ -1,8 +1,10 @@
 import icons { Icon }
 import site
+import widgets/toasts
 import ./desk
 import ./views/inbox { Inbox }
 import ./views/ladder { Ladder }
+import ./views/marking { MyServers }
 import ./views/welcome { Welcome }
 
 const config = site.Config { base: "./" }
@@ -15,10 +17,14 @@ view Page() {
       <p>"Your headers never leave this browser."</p>
     </header>
     <main>
-      <div class="inputs stack"><Inbox/></div>
+      <div class="inputs stack">
+        <Inbox/>
+        <MyServers/>
+      </div>
       <div class="stack" id="results">
         if desk.journey.hops.is_empty() { <Welcome/> } else { <Ladder/> }
       </div>
     </main>
+    <toasts.ToastList/>
   </div>
 }

@@ -1,9 +1,12 @@
 // The state of the page. The headers are private, so they're never saved.
 import extra/code_view { CodeField }
+import ./my_servers
 import ./rules/journey { read_journey }
+import ./rules/trust { find_border }
 
 pub var pasted = ""
 pub live journey = read_journey(@pasted)
+pub live border = find_border(@journey.hops, my_servers.marks)
 
 pub fn load(headers: Str) { @pasted = headers }
 

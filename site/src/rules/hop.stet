@@ -54,3 +54,14 @@ pub fn Hop.hosts(self) -> List<Host> {
 }
 
 pub fn Hop.label(self) -> Text { @server?.label() else "(unnamed server)" }
+
+// Names whoever handed over the message, by what the server saw and not by what it was told.
+pub fn Hop.source(self) -> Text {
+  sender = @sender else return "a program on the same machine"
+  match (sender.lookup, sender.address, sender.greeting) {
+    (some(name), some(address), _) => "{name.label()} ({address})"
+    (none, some(address), _) => "{address}"
+    (_, none, some(name)) => "a machine calling itself {name.label()}"
+    (_, none, none) => "an unnamed machine"
+  }
+}

@@ -35,3 +35,28 @@ pub fn is_marked(host: Host, marks: [Mark]) -> Bool { marks.any(mark => mark.cov
 pub fn is_signed(hop: Hop, marks: [Mark]) -> Bool {
   hop.hosts().any(host => is_marked(host, marks))
 }
+
+// Returns what to type to mark this hop's server.
+pub fn mark_for(hop: Hop) -> Text? { hop.hosts().first_where(can_be_marked)?.label() }
+
+// The last named server delivered the message, so its domain is most likely the technician's.
+pub fn likely_domain(hops: [Hop]) -> Text? {
+  hops.filter_map(hop => hop.server).filter(can_be_marked).filter_map(host => host.domain()).last()
+}
+
+// Returns every domain, name and address on a journey, from its end to its start.
+pub fn possible_marks(hops: [Hop]) -> List<Text> {
+  var found = Set<Text>()
+  for hop in reverse hops {
+    for host in hop.hosts().filter(can_be_marked) {
+      if host.domain() is some(domain) { _ = found.add(domain) }
+      _ = found.add(host.label())
+    }
+
+    if hop.sender?.address is some(address) { _ = found.add("{address}") }
+  }
+
+  found.keys()
+}
+
+fn can_be_marked(host: Host) -> Bool { read_mark(host.label())?.covers(host) else false }

@@ -24,7 +24,7 @@ pub fn find_border(hops: [Hop], marks: [Mark]) -> Size {
 
   claim if marks.is_empty() { result == hops.size }
 
-  start = hops.find_last_where(hop => not vouches(hop, marks)) else 0
+  start = last_break(hops, marks) else 0
   for i in start..hops.size {
     if is_signed(hops[i], marks) { return i }
   }
@@ -32,8 +32,13 @@ pub fn find_border(hops: [Hop], marks: [Mark]) -> Size {
   hops.size
 }
 
+// Returns the last hop that doesn't vouch for the one before it.
+pub fn last_break(hops: [Hop], marks: [Mark]) -> Size? {
+  hops.find_last_where(hop => not vouches(hop, marks))
+}
+
 // Says whether a hop got the message from its own machine, its own network or a marked server.
-pub fn vouches(hop: Hop, marks: [Mark]) -> Bool {
+fn vouches(hop: Hop, marks: [Mark]) -> Bool {
   sender = hop.sender else return true
   if sender.lookup is some(name) and is_marked(name, marks) { return true }
   if sender.address is some(address) {

@@ -62,6 +62,18 @@ li:last-child .rail::before { height: 1.5rem }
 .gap.kind-delay .rail::before { border-left-width: 10px; border-radius: 5px }
 .gap:is(.kind-doubtful, .kind-disagreement) .rail::before { border-left: 4px dotted var(--tone) }
 
+.row { --gap: 0.5rem }
+.unmarked { justify-content: space-between; padding: 0 1.25rem 1.25rem }
+
+.unverified { background: var(--hatch) fixed }
+.unverified .node { border-style: dashed; background: var(--sheet); color: var(--prompt) }
+
+.border { display: flex; gap: 0.75rem; align-items: center; padding: 0.7rem 1.25rem; background: var(--prompt); color: var(--sheet); overflow-wrap: anywhere }
+.border :global(svg) { flex: none; width: 1.5rem; height: 1.5rem }
+
+.note { margin-top: 0.25rem; padding: 0.7rem 0.9rem; border-radius: 8px; background: var(--warning-soft) }
+.note strong { display: block; color: var(--warning) }
+
 /* On a phone, each time moves above its rung. */
 @media (max-width: 40rem) {
   li { grid-template-columns: 3rem minmax(0, 1fr); padding-inline: 0.25rem 0.75rem }

@@ -1,5 +1,10 @@
 // The ladder has a rung for each hop, with the waits between them.
+import icons { Icon }
 import ../desk
+import ../my_servers
+import ../rules/marks { is_signed }
+import ../rules/trust { last_break }
+import ./marking { MarkDomain, MarkHop }
 import ../rules/hop { Hop }
 import ../rules/remarks
 import ../rules/stamp { Reading }
@@ -8,9 +13,18 @@ import ../rules/wording { clock, day, signed_length, zone_label }
 pub view Ladder() {
   <section class="panel ladder">
     <header class="row"><h2>"Hop by hop"</h2></header>
+    if desk.border == desk.journey.hops.size {
+      <div class="row unmarked">
+        <p>
+          <strong>"Nothing is verified yet. "</strong>"Mark your servers to see where trust ends."
+        </p>
+        <MarkDomain/>
+      </div>
+    }
     <ol>
       for index, hop in desk.journey.hops key index {
         if index > 0 { <Gap index={index}/> }
+        if index == desk.border { <Border hop={hop}/> }
         <HopRung index={index} hop={hop}/>
       }
     </ol>
@@ -18,13 +32,38 @@ pub view Ladder() {
 }
 
 view HopRung(index: Int, hop: Hop) {
-  <li class="hop">
+  <li class="hop" class.unverified={index < desk.border}>
     <When time={hop.time}/>
     <div class="rail"><span class="node">"{index + 1}"</span></div>
     <div class="body">
-      <h3 class="server">{hop.label()}</h3>
+      <div class="row">
+        <h3 class="server">{hop.label()}</h3>
+        if index < desk.border { <span class="badge">"Unverified"</span> }
+        <MarkHop index={index} hop={hop}/>
+      </div>
       <Written time={hop.time} text={hop.written_time}/>
+      if index < desk.border and is_signed(hop, my_servers.marks) { <Lookalike/> }
     </div>
+  </li>
+}
+
+view Lookalike() {
+  index = last_break(desk.journey.hops, my_servers.marks) else return
+
+  <p class="note lookalike">
+    <strong>"It has your name, but it may be forged"</strong>
+    "Afterward, hop {index + 1} got the message from {desk.journey.hops[index].source()}, "
+    "which could have written this line. If that machine is yours too, add it to your servers."
+  </p>
+}
+
+view Border(hop: Hop) {
+  <li class="border">
+    <Icon name={icons.shield_check}/>
+    <p>
+      <strong>"Trust ends here. "</strong>
+      "Your server got it from {hop.source()}. Everything earlier is only claimed."
+    </p>
   </li>
 }
 
@@ -32,7 +71,10 @@ view HopRung(index: Int, hop: Hop) {
 view Gap(index: Int) {
   live wait = desk.journey.wait_before(index)
 
-  <li class="gap kind-{(@wait?.kind() else :prompt).name}">
+  <li
+    class="gap kind-{(@wait?.kind() else :prompt).name}"
+    class.unverified={(@wait?.from else (index - 1)) < desk.border}
+  >
     <div class="amount">
       if @wait is some(wait) { {signed_length(wait.seconds)} } else { "?" }
     </div>

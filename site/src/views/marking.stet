@@ -1,0 +1,67 @@
+// The controls by which the technician marks her servers.
+import icons { Icon }
+import widgets/combobox { MultiSelect, Option }
+import widgets/toasts
+import ../desk
+import ../my_servers
+import ../rules/hop { Hop }
+import ../rules/marks { is_signed, likely_domain, mark_for, possible_marks, read_mark }
+
+pub view MyServers() {
+  var search = ""
+  live offered =
+    possible_marks(desk.journey.hops).filter(it => it.contains(@search.trim().lower_ascii()))
+
+  <section class="panel stack my-servers">
+    <h2>"Your servers"</h2>
+    <MultiSelect
+      aria-label="Add your servers"
+      placeholder="Name, domain or IP range"
+      allows_custom={true}
+      chosen={my_servers.entries.map(as_option)}
+      options={@offered.map(as_option)}
+      on.search={@search = value}
+      on.change={my_servers.set_entries(value.map(option => option.value))}
+    >
+      view chip(entry) {
+        {entry.label}
+        if read_mark(entry.value) is none { <em class="danger">" (not a name or an address)"</em> }
+      }
+    </MultiSelect>
+    <p class="muted">"A domain covers every server under it. This browser remembers the list."</p>
+  </section>
+}
+
+// Offers to mark the domain that the message ended up in.
+pub view MarkDomain() {
+  if likely_domain(desk.journey.hops) is some(domain) {
+    <button class="primary" on.click={my_servers.add(domain)}>"Mark {domain} as mine"</button>
+  }
+}
+
+pub view MarkHop(index: Int, hop: Hop) {
+  live is_mine = is_signed(hop, my_servers.marks)
+
+  if @is_mine or mark_for(hop) is not none {
+    <button
+      class="small mine"
+      aria-label="Hop {index + 1} is mine"
+      aria-pressed={@is_mine}
+      on.click={if @is_mine { unmark(hop) } else { my_servers.mark(hop) }}
+    >
+      if @is_mine { <Icon name={icons.square_check}/> } else { <Icon name={icons.square}/> }
+      "Mine"
+    </button>
+  }
+}
+
+action unmark(hop: Hop) {
+  overlap if running
+
+  removed = my_servers.unmark(hop)
+  if await toasts.show_with_button("Unmarked {removed.join(", ")}", "Undo") {
+    for entry in removed { my_servers.add(entry) }
+  }
+}
+
+fn as_option(entry: Text) -> Option { Option { value: entry, label: entry } }

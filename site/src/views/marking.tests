@@ -1,0 +1,52 @@
+import test_tabs { css, open_tab }
+
+with test_tabs
+
+test "everything is shaded until a server is marked, and then only what came before it" {
+  tab = open_tab("/")
+  tab.click("The late invoice")
+  expect tab.count(css(".hop.unverified")) == 6 and tab.count(css(".border")) == 0
+  tab.click("Hop 4 is mine")
+  expect tab.texts(css(".hop.unverified .node")) == ["1", "2", "3"]
+  expect tab.texts(css(".gap.unverified .amount")) == ["+3s", "+2s", "+9h 1m 32s"]
+  expect tab.texts(css(".border + .hop .node")) == ["4"]
+  expect tab.has_text(css(".border"), "from out-19.bulkpipe.example (203.0.113.19)")
+  tab.click("Hop 4 is mine")
+  expect tab.count(css(".hop.unverified")) == 6
+}
+
+test "a forged hop stays shaded though its name is marked, and the page says why" {
+  tab = open_tab("/")
+  tab.click("The boss's request")
+  tab.click("Mark harborline.example as mine")
+  expect tab.texts(css(".hop.unverified .node")) == ["1"]
+  expect tab.has_text(css(".lookalike"), "hop 2 got the message from vps-66.cheaphost.example")
+}
+
+test "unmarking a hop removes the domain that covered it, which can be undone" {
+  tab = open_tab("/")
+  tab.click("The late invoice")
+  tab.click("Mark harborline.example as mine")
+  tab.click("Hop 5 is mine")
+  expect tab.is_visible("Unmarked harborline.example") and tab.count(css(".hop.unverified")) == 6
+  tab.click("Undo")
+  expect tab.count(css(".hop.unverified")) == 3
+}
+
+test "typed marks outlast a reload, and the headers don't" {
+  tab = open_tab("/")
+  tab.click("The late invoice")
+  tab.type("Add your servers", "10.20.0.0/16")
+  tab.press("enter")
+  tab.reload()
+  expect tab.value("Paste raw headers") == ""
+  tab.click("The late invoice")
+  expect tab.texts(css(".border + .hop .node")) == ["5"]
+}
+
+test "a mistyped mark is pointed out" {
+  tab = open_tab("/")
+  tab.type("Add your servers", "10.20.0")
+  tab.press("enter")
+  expect tab.has_text(css(".chip"), "not a name or an address")
+}
