@@ -1,4 +1,6 @@
-// Says in words what each wait means.
+// Says in words what each wait and each handoff means.
+import ./handoff { compare }
+import ./hop { Hop }
 import ./waits { Kind, Wait }
 import ./wording { length }
 
@@ -30,4 +32,17 @@ fn zone_hint(wait: Wait) -> Text? {
 fn reach(wait: Wait) -> Text? {
   if wait.to == wait.from + 1 { return none }
   "It's measured from hop {wait.from + 1}, the last one with a readable time."
+}
+
+// Returns none if the names match, or can't be compared.
+pub fn explain_handoff(before: Hop, after: Hop) -> Text? {
+  sender = try after.sender
+  told = sender.greeting?.label() else after.source()
+  match compare(before, after) {
+    :same | :unknown => none
+    :related => "The next server knew {before.label()} as {told}."
+    :disputed => "The sender answered to {before.label()}, but it connected from {after.source()}."
+    :different => "{before.label()} had it, but the next server got it from {after.source()}. "
+      + "A hop may be missing, renamed or forged."
+  }
 }

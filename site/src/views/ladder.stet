@@ -4,6 +4,7 @@ import ../desk
 import ../my_servers
 import ../rules/marks { is_signed }
 import ../rules/trust { last_break }
+import ./evidence { Evidence }
 import ./marking { MarkDomain, MarkHop }
 import ../rules/hop { Hop }
 import ../rules/remarks
@@ -25,13 +26,15 @@ pub view Ladder() {
       for index, hop in desk.journey.hops key index {
         if index > 0 { <Gap index={index}/> }
         if index == desk.border { <Border hop={hop}/> }
-        <HopRung index={index} hop={hop}/>
+        <HopRung key={hop.field.value} index={index} hop={hop}/>
       }
     </ol>
   </section>
 }
 
 view HopRung(index: Int, hop: Hop) {
+  var is_open = false
+
   <li class="hop" class.unverified={index < desk.border}>
     <When time={hop.time}/>
     <div class="rail"><span class="node">"{index + 1}"</span></div>
@@ -41,7 +44,18 @@ view HopRung(index: Int, hop: Hop) {
         if index < desk.border { <span class="badge">"Unverified"</span> }
         <MarkHop index={index} hop={hop}/>
       </div>
-      <Written time={hop.time} text={hop.written_time}/>
+      <div class="row">
+        <Written time={hop.time} text={hop.written_time}/>
+        <button
+          class="link"
+          aria-label="Details of hop {index + 1}"
+          aria-expanded={@is_open}
+          on.click={@is_open = not @is_open}
+        >
+          if @is_open { "Hide details" } else { "Details" }
+        </button>
+      </div>
+      if @is_open { <Evidence hop={hop}/> }
       if index < desk.border and is_signed(hop, my_servers.marks) { <Lookalike/> }
     </div>
   </li>
@@ -87,8 +101,20 @@ view Gap(index: Int) {
       } else {
         <p class="meaning">"This wait can't be measured by itself."</p>
       }
+      <Names index={index}/>
     </div>
   </li>
+}
+
+view Names(index: Int) {
+  remark =
+    remarks.explain_handoff(desk.journey.hops[index - 1], desk.journey.hops[index]) else return
+
+  if desk.journey.handoff_to(index).is_mismatch() {
+    <p class="note mismatch"><strong>"Names don't match"</strong>{remark}</p>
+  } else {
+    <p class="muted related">{remark}</p>
+  }
 }
 
 view When(time: Reading) {

@@ -40,3 +40,30 @@ test "a hop with no time stays in its place, and the wait reaches across it" {
   expect tab.texts(css(".gap .amount")) == ["+5m 7s", "?", "+47m 10s"]
   expect tab.has_text(css(".ladder"), "It's measured from hop 2,")
 }
+
+test "a name that doesn't match is noted at its handoff, and nowhere else" {
+  tab = open_tab("/")
+  tab.click("The late invoice")
+  expect tab.texts(css(".gap:has(.mismatch) + .hop .node")) == ["4"]
+  expect tab.has_text(
+    css(".mismatch"),
+    "queue7.postwagon.example had it, but the next server got it from out-19.bulkpipe.example",
+  )
+  tab.type("Paste raw headers", "Received: from b.x.example by c\nReceived: by a.x.example")
+  expect tab.count(css(".mismatch")) == 0
+  expect tab.texts(css(".related")) == ["The next server knew a.x.example as b.x.example."]
+}
+
+test "a hop's details show its own lines, and close when the message changes" {
+  tab = open_tab("/")
+  tab.click("The boss's request")
+  tab.click("Details of hop 2")
+  expect tab.texts(css(".evidence dd")) == [
+    "mailbox.harborline.example", "192.0.2.66", "vps-66.cheaphost.example", "ESMTP", "3D55A90F8",
+    "accounts@harborline.example",
+  ]
+  expect tab.has_text(css(".evidence"), "Received: from mailbox.harborline.example")
+  expect tab.has_text(css(".evidence"), "16:48:29 +0100")
+  tab.type("Paste raw headers", "Received: by b\nReceived: by a")
+  expect tab.count(css(".evidence")) == 0
+}
