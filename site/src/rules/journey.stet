@@ -7,7 +7,7 @@ import ./stamp { Reading, read_time }
 import ./waits { Wait, measure, overall }
 
 // The sender wrote all of this. Its date isn't a hop's, so it's no part of the overall difference.
-pub data Origin { subject: Text, from: Text, to: Text, time: Reading }
+pub data Origin { subject: Text, from: Text, to: Text, written_time: Text, time: Reading }
 
 pub data Journey {
   origin: Origin,
@@ -22,12 +22,13 @@ pub fn read_journey(pasted: Str) -> Journey {
   claim result.waits.sum(wait => wait.seconds) == (result.overall else 0)
 
   headers = read_headers(pasted)
+  origin = read_origin(headers.fields)
   hops = read_hops(headers.fields)
   times = hops.map(hop => hop.time.instant())
   Journey {
-    origin: read_origin(headers.fields),
+    origin,
     hops,
-    waits: measure(times),
+    waits: measure(times, sent: origin.time.instant()),
     overall: overall(times),
     stray_lines: headers.stray_lines,
   }
@@ -46,6 +47,7 @@ fn read_origin(fields: [Field]) -> Origin {
     subject: text_of(fields, "subject"),
     from: text_of(fields, "from"),
     to: text_of(fields, "to"),
+    written_time: text_of(fields, "date"),
     time: read_time(text_of(fields, "date")),
   }
 }
@@ -62,7 +64,8 @@ pub fn Journey.wait_before(self, index: Int) -> Wait? {
 
 pub fn Journey.handoff_to(self, index: Int) -> Handoff { compare(@hops[index - 1], @hops[index]) }
 
-// Returns the seconds from the sender's date to the first hop.
-pub fn Journey.head_start(self) -> Int? {
-  (try @hops.first()?.time.instant()) - (try @origin.time.instant())
+// Returns the wait from the sender's date to the first hop, measured as if that date were a hop.
+pub fn Journey.head_start(self) -> Wait? {
+  times = [@origin.time.instant()] + @hops.map(hop => hop.time.instant())
+  measure(times).first_where(wait => wait.to == 1)
 }

@@ -23,7 +23,8 @@ pub fn Wait.kind(self) -> Kind {
   if @seconds >= least_delay { :doubtful } else { :prompt }
 }
 
-pub fn measure(times: [Instant?]) -> List<Wait> {
+// No wait starts at `sent`, the sender's own date, but it can show that the first clock is slow.
+pub fn measure(times: [Instant?], sent: Instant? = none) -> List<Wait> {
   claim every wait in result { is_measured(wait, times) }
   claim result.sum(wait => wait.seconds) == (overall(times) else 0)
   claim if are_readable(times) {
@@ -44,7 +45,7 @@ pub fn measure(times: [Instant?]) -> List<Wait> {
 
     end = time else continue
     if previous is some((from, start)) {
-      real = uncontradicted(start, end, times[..from], times[to + 1..])
+      real = uncontradicted(start, end, [sent] + times[..from], times[to + 1..])
       waits.push(Wait { from, to, seconds: end - start, real })
     }
 

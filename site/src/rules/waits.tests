@@ -24,6 +24,10 @@ test "a fast clock isn't a delay, even if it stamps twice" {
 
 test "a slow clock isn't a delay" { expect kinds([3600, 2, 3605]) == [:disagreement, :doubtful] }
 
+test "the sender's date shows up a slow first clock" {
+  expect measure([2, 3605], sent: 3600) == [Wait { from: 0, to: 1, seconds: 3603, real: 5 }]
+}
+
 test "a delay beside a wrong clock keeps the part that all clocks allow" {
   expect real_parts([0, 9000, 8400, 9005]) == [8400, 0, 5]
 }

@@ -74,6 +74,12 @@ li:last-child .rail::before { height: 1.5rem }
 .note { margin-top: 0.25rem; padding: 0.7rem 0.9rem; border-radius: 8px; background: var(--warning-soft) }
 .note strong { display: block; color: var(--warning) }
 
+.origin h3 { font-size: 1.1rem; line-height: 1.8rem }
+
+footer { margin-top: 0.75rem; padding: 1rem 1.25rem 0.25rem; border-top: 3px double var(--border) }
+.sum { display: flex; flex-wrap: wrap; gap: 0 1rem; font-family: var(--font-code) }
+.sum span { color: var(--tone) }
+
 /* On a phone, each time moves above its rung. */
 @media (max-width: 40rem) {
   li { grid-template-columns: 3rem minmax(0, 1fr); padding-inline: 0.25rem 0.75rem }

@@ -9,7 +9,7 @@ import ./marking { MarkDomain, MarkHop }
 import ../rules/hop { Hop }
 import ../rules/remarks
 import ../rules/stamp { Reading }
-import ../rules/wording { clock, day, signed_length, zone_label }
+import ../rules/wording { clock, day, length, signed_length, zone_label }
 
 pub view Ladder() {
   <section class="panel ladder">
@@ -23,13 +23,30 @@ pub view Ladder() {
       </div>
     }
     <ol>
+      if desk.journey.origin.time != :missing {
+        <OriginRung/>
+        <Gap index={0}/>
+      }
       for index, hop in desk.journey.hops key index {
         if index > 0 { <Gap index={index}/> }
         if index == desk.border { <Border hop={hop}/> }
         <HopRung key={hop.field.value} index={index} hop={hop}/>
       }
     </ol>
+    <Sum/>
   </section>
+}
+
+// The sender wrote the date, so it's unverified whichever servers are marked.
+view OriginRung() {
+  <li class="origin unverified">
+    <When time={desk.journey.origin.time}/>
+    <div class="rail"><span class="node"><Icon name={icons.pen_line}/></span></div>
+    <div class="body">
+      <div class="row"><h3>"The sender's own date"</h3><span class="badge">"Unverified"</span></div>
+      <Written time={desk.journey.origin.time} text={desk.journey.origin.written_time}/>
+    </div>
+  </li>
 }
 
 view HopRung(index: Int, hop: Hop) {
@@ -83,12 +100,10 @@ view Border(hop: Hop) {
 
 // Shows what happened on the way to the hop at `index`.
 view Gap(index: Int) {
-  live wait = desk.journey.wait_before(index)
+  live wait = if index == 0 { desk.journey.head_start() } else { desk.journey.wait_before(index) }
+  live start = if index == 0 { -1 } else { @wait?.from else (index - 1) }
 
-  <li
-    class="gap kind-{(@wait?.kind() else :prompt).name}"
-    class.unverified={(@wait?.from else (index - 1)) < desk.border}
-  >
+  <li class="gap kind-{(@wait?.kind() else :prompt).name}" class.unverified={@start < desk.border}>
     <div class="amount">
       if @wait is some(wait) { {signed_length(wait.seconds)} } else { "?" }
     </div>
@@ -97,11 +112,12 @@ view Gap(index: Int) {
       if @wait is some(wait) {
         <p class="meaning">
           <strong>{remarks.title(wait.kind())}</strong> " " {remarks.explain_wait(wait)}
+          if index == 0 { " (This is before the first hop, so it isn't in the total.)" }
         </p>
       } else {
         <p class="meaning">"This wait can't be measured by itself."</p>
       }
-      <Names index={index}/>
+      if index > 0 { <Names index={index}/> }
     </div>
   </li>
 }
@@ -115,6 +131,24 @@ view Names(index: Int) {
   } else {
     <p class="muted related">{remark}</p>
   }
+}
+
+view Sum() {
+  waits = desk.journey.waits
+  (some(first), some(last), some(overall)) =
+    (waits.first(), waits.last(), desk.journey.overall) else return
+
+  <footer>
+    <p class="sum">
+      for wait in waits key wait.to {
+        <span class="kind-{wait.kind().name}">{signed_length(wait.seconds)}</span>
+      }
+      <strong>"= {length(overall)}"</strong>
+    </p>
+    <p class="muted">
+      "The waits add up to the time from hop {first.from + 1} to hop {last.to + 1}."
+    </p>
+  </footer>
 }
 
 view When(time: Reading) {

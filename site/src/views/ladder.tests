@@ -17,9 +17,9 @@ test "the invoice's hops keep their order, though the fifth has an earlier time"
 test "each wait is signed, and a negative one is a clock disagreement" {
   tab = open_tab("/")
   tab.click("The late invoice")
-  expect tab.texts(css(".gap .amount")) == ["+3s", "+2s", "+9h 1m 32s", "−2m 8s", "+2m 15s"]
+  expect tab.texts(css(".gap .amount")) == ["+6s", "+3s", "+2s", "+9h 1m 32s", "−2m 8s", "+2m 15s"]
   expect tab.texts(css(".meaning strong"))
-    == ["Prompt", "Prompt", "Delay", "Clocks disagree", "Probably a clock"]
+    == ["Prompt", "Prompt", "Prompt", "Delay", "Clocks disagree", "Probably a clock"]
   expect tab.has_text(
     css(".gap.kind-delay"),
     "At least 8h 59m 24s of this is real. The other 2m 8s",
@@ -29,7 +29,8 @@ test "each wait is signed, and a negative one is a clock disagreement" {
 test "a wrong time zone isn't shown as a delay" {
   tab = open_tab("/")
   tab.click("The wrong clock")
-  expect tab.texts(css(".meaning strong")) == ["Probably a clock", "Clocks disagree", "Prompt"]
+  expect tab.texts(css(".meaning strong"))
+    == ["Prompt", "Probably a clock", "Clocks disagree", "Prompt"]
   expect tab.has_text(css(".gap.kind-doubtful"), "It's very close to 3 hours")
 }
 
@@ -37,7 +38,7 @@ test "a hop with no time stays in its place, and the wait reaches across it" {
   tab = open_tab("/")
   tab.click("The customs papers")
   expect tab.texts(css(".hop .when strong")) == ["22:39:02", "22:44:09", "No time", "23:31:19"]
-  expect tab.texts(css(".gap .amount")) == ["+5m 7s", "?", "+47m 10s"]
+  expect tab.texts(css(".gap .amount")) == ["0s", "+5m 7s", "?", "+47m 10s"]
   expect tab.has_text(css(".ladder"), "It's measured from hop 2,")
 }
 
@@ -66,4 +67,12 @@ test "a hop's details show its own lines, and close when the message changes" {
   expect tab.has_text(css(".evidence"), "16:48:29 +0100")
   tab.type("Paste raw headers", "Received: by b\nReceived: by a")
   expect tab.count(css(".evidence")) == 0
+}
+
+test "the sum shows each wait between hops, and leaves out the sender's date" {
+  tab = open_tab("/")
+  tab.click("The wrong clock")
+  expect tab.texts(css(".origin .when strong")) == ["14:20:01"]
+  expect tab.texts(css(".sum > *")) == ["+3h 3s", "−2h 59m 56s", "+2s", "= 9s"]
+  expect tab.is_visible("The waits add up to the time from hop 1 to hop 4.")
 }

@@ -8,7 +8,7 @@ test "everything is shaded until a server is marked, and then only what came bef
   expect tab.count(css(".hop.unverified")) == 6 and tab.count(css(".border")) == 0
   tab.click("Hop 4 is mine")
   expect tab.texts(css(".hop.unverified .node")) == ["1", "2", "3"]
-  expect tab.texts(css(".gap.unverified .amount")) == ["+3s", "+2s", "+9h 1m 32s"]
+  expect tab.texts(css(".gap.unverified .amount")) == ["+6s", "+3s", "+2s", "+9h 1m 32s"]
   expect tab.texts(css(".border + .hop .node")) == ["4"]
   expect tab.has_text(css(".border"), "from out-19.bulkpipe.example (203.0.113.19)")
   tab.click("Hop 4 is mine")
