@@ -1,17 +1,21 @@
 // The technician's marks, which are saved as she typed them so that they serve for the next
 // message.
+import json { Json }
 import storage
 import ./rules/hop { Hop }
 import ./rules/marks { is_signed, mark_for, read_mark }
 
-live saved = storage.slot("my-servers", List<Text>())
-pub live entries = @saved.value
+data Saved { entries: List<Text> = [] }
+Saved is Json
+
+live saved = storage.slot("my-servers", Saved {})
+pub live entries = @saved.value.entries
 pub live marks = @entries.filter_map(entry => read_mark(entry))
 
-pub fn set_entries(typed: List<Text>) { @saved.set(typed) }
+pub fn set_entries(typed: List<Text>) { @saved.set(Saved { entries: typed }) }
 
 pub fn add(entry: Str) {
-  @saved.change(it => if not it.has(entry) { it.push(entry) })
+  @saved.change(it => if not it.entries.has(entry) { it.entries.push(entry) })
 }
 
 pub fn mark(hop: Hop) {
@@ -21,6 +25,6 @@ pub fn mark(hop: Hop) {
 // Returns the entries that were removed. One of them may be a domain that covered other hops too.
 pub fn unmark(hop: Hop) -> List<Text> {
   covering = @entries.filter(entry => read_mark(entry) is some(it) and is_signed(hop, [it]))
-  @saved.change(it => it.retain(entry => not covering.has(entry)))
+  @saved.change(it => it.entries.retain(entry => not covering.has(entry)))
   covering
 }
