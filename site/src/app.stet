@@ -5,6 +5,7 @@ import ./desk
 import ./views/inbox { Inbox }
 import ./views/ladder { Ladder }
 import ./views/marking { MyServers }
+import ./views/summary { Summary }
 import ./views/welcome { Welcome }
 
 const config = site.Config { base: "./" }
@@ -22,7 +23,12 @@ view Page() {
         <MyServers/>
       </div>
       <div class="stack" id="results">
-        if desk.journey.hops.is_empty() { <Welcome/> } else { <Ladder/> }
+        if desk.journey.hops.is_empty() {
+          <Welcome/>
+        } else {
+          <Summary/>
+          <Ladder/>
+        }
       </div>
     </main>
     <toasts.ToastList/>

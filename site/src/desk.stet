@@ -8,7 +8,10 @@ pub var pasted = ""
 pub live journey = read_journey(@pasted)
 pub live border = find_border(@journey.hops, my_servers.marks)
 
-pub fn load(headers: Str) { @pasted = headers }
+pub fn load(headers: Str) {
+  @pasted = headers
+  Window.focus(if @journey.hops.is_empty() { "headers" } else { "verdict" })
+}
 
 // This view is here because only a var's own file can tie a field to it.
 pub view HeadersField() {

@@ -1,0 +1,57 @@
+// The answer, for someone who will read no further.
+import ../desk
+import ../my_servers
+import ../rules/marks { is_signed }
+import ../rules/verdict { judge, tally }
+import ../rules/wording { length }
+
+pub view Summary() {
+  live verdict = judge(desk.journey, desk.border)
+  live has_lookalike = desk.journey.hops[..desk.border].any(hop => is_signed(hop, my_servers.marks))
+
+  <section class="panel summary outcome-{@verdict.outcome.name}">
+    <div class="postmark" aria-hidden="true">
+      <svg viewBox="0 0 60 44">
+        for row in 0..4 { <path d="M0 {5 + row * 11} q7.5 -7 15 0 t15 0 t15 0 t15 0"/> }
+      </svg>
+      <span>{@verdict.outcome.postmark}</span>
+    </div>
+    <Letter/>
+    <h2 id="verdict" tabindex="-1" aria-live="polite">{@verdict.headline}</h2>
+    <p class="detail">{@verdict.detail}</p>
+    if @has_lookalike {
+      <p class="alert warning">"An unverified hop bears one of your names. It may be forged."</p>
+    }
+    <Figures/>
+  </section>
+}
+
+view Letter() {
+  origin = desk.journey.origin
+
+  <p class="letter">
+    if not origin.subject.is_empty() { <strong>{origin.subject}</strong> }
+    if not origin.from.is_empty() { "Says it's from " <bdi>{origin.from}</bdi> " " }
+    if not origin.to.is_empty() { "to " <bdi>{origin.to}</bdi> }
+  </p>
+}
+
+view Figures() {
+  live counts = tally(desk.journey)
+  live hop_count = desk.journey.hops.size
+
+  <dl>
+    <div><dt>"Overall"</dt><dd>{desk.journey.overall.map(length) else "Unknown"}</dd></div>
+    if desk.journey.overall is not none {
+      <div>
+        <dt>"Real delay"</dt>
+        <dd>
+          if @counts.real_delay == 0 { "None" } else { {length(@counts.real_delay)} }
+        </dd>
+      </div>
+    }
+    <div><dt>"Clock disagreements"</dt><dd>"{@counts.disagreements}"</dd></div>
+    <div><dt>"Name mismatches"</dt><dd>"{@counts.mismatches}"</dd></div>
+    <div><dt>"Verified hops"</dt><dd>"{@hop_count - desk.border} of {@hop_count}"</dd></div>
+  </dl>
+}
