@@ -6,6 +6,7 @@ import ./views/inbox { Inbox }
 import ./views/ladder { Ladder }
 import ./views/marking { MyServers }
 import ./views/summary { Summary }
+import ./views/timeline { Timeline }
 import ./views/welcome { Welcome }
 
 const config = site.Config { base: "./" }
@@ -27,6 +28,7 @@ view Page() {
           <Welcome/>
         } else {
           <Summary/>
+          <Timeline/>
           <Ladder/>
         }
       </div>

@@ -65,7 +65,8 @@ li:last-child .rail::before { height: 1.5rem }
 .row { --gap: 0.5rem }
 .unmarked { justify-content: space-between; padding: 0 1.25rem 1.25rem }
 
-.unverified { background: var(--hatch) fixed }
+.unverified { background: var(--hatch) }
+.hop:focus { outline: 2px solid var(--ring); outline-offset: -2px }
 .unverified .node { border-style: dashed; background: var(--sheet); color: var(--prompt) }
 
 .border { display: flex; gap: 0.75rem; align-items: center; padding: 0.7rem 1.25rem; background: var(--prompt); color: var(--sheet); overflow-wrap: anywhere }

@@ -52,7 +52,7 @@ view OriginRung() {
 view HopRung(index: Int, hop: Hop) {
   var is_open = false
 
-  <li class="hop" class.unverified={index < desk.border}>
+  <li id="hop-{index + 1}" tabindex="-1" class="hop" class.unverified={index < desk.border}>
     <When time={hop.time}/>
     <div class="rail"><span class="node">"{index + 1}"</span></div>
     <div class="body">
