@@ -19,7 +19,7 @@
   );
 }
 
-body { background: var(--paper) }
+html, body { background: var(--paper) }
 h1, h2, h3 { margin: 0; font-family: var(--font-heading) }
 p { margin: 0 }
 

@@ -1,5 +1,5 @@
 .ladder { padding: 0 0 0.75rem; overflow: clip }
-header { padding: 1.25rem }
+header { justify-content: space-between; padding: 1.25rem }
 ol { margin: 0; padding: 0; list-style: none }
 
 li {
@@ -63,7 +63,6 @@ li:last-child .rail::before { height: 1.5rem }
 .gap:is(.kind-doubtful, .kind-disagreement) .rail::before { border-left: 4px dotted var(--tone) }
 
 .row { --gap: 0.5rem }
-.unmarked { justify-content: space-between; padding: 0 1.25rem 1.25rem }
 
 .unverified { background: var(--hatch) }
 .hop:focus { outline: 2px solid var(--ring); outline-offset: -2px }

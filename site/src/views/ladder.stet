@@ -2,10 +2,11 @@
 import icons { Icon }
 import ../desk
 import ../my_servers
+import ../shown_zone { Zone }
 import ../rules/marks { is_signed }
 import ../rules/trust { last_break }
 import ./evidence { Evidence }
-import ./marking { MarkDomain, MarkHop }
+import ./marking { MarkHop }
 import ../rules/hop { Hop }
 import ../rules/remarks
 import ../rules/stamp { Reading }
@@ -13,15 +14,13 @@ import ../rules/wording { clock, day, length, signed_length, zone_label }
 
 pub view Ladder() {
   <section class="panel ladder">
-    <header class="row"><h2>"Hop by hop"</h2></header>
-    if desk.border == desk.journey.hops.size {
-      <div class="row unmarked">
-        <p>
-          <strong>"Nothing is verified yet. "</strong>"Mark your servers to see where trust ends."
-        </p>
-        <MarkDomain/>
-      </div>
-    }
+    <header class="row">
+      <hgroup>
+        <h2>"Hop by hop"</h2>
+        <p>"These are the Received lines from the bottom up. What's shaded is unverified."</p>
+      </hgroup>
+      <ZoneChoice/>
+    </header>
     <ol>
       if desk.journey.origin.time != :missing {
         <OriginRung/>
@@ -35,6 +34,16 @@ pub view Ladder() {
     </ol>
     <Sum/>
   </section>
+}
+
+view ZoneChoice() {
+  <div class="segmented" role="group" aria-label="Show times in">
+    for zone in Zone.all {
+      <button aria-pressed={zone == shown_zone.zone} on.click={shown_zone.choose(zone)}>
+        {zone.label}
+      </button>
+    }
+  </div>
 }
 
 // The sender wrote the date, so it's unverified whichever servers are marked.
@@ -154,8 +163,10 @@ view Sum() {
 view When(time: Reading) {
   <div class="when">
     if time.instant() is some(instant) {
-      <strong>{clock(instant, 0)}</strong>
-      <small>{day(instant, 0)}</small>
+      offset = shown_zone.offset_at(instant)
+      <strong>{clock(instant, offset)}</strong>
+      <small>{day(instant, offset)}</small>
+      if shown_zone.zone == :local { <small>{zone_label(offset)}</small> }
     } else {
       <strong class="muted">"No time"</strong>
     }

@@ -1,4 +1,4 @@
-import test_tabs { css, open_tab }
+import test_tabs { css, open_blank_tab, open_tab }
 
 with test_tabs
 
@@ -75,4 +75,19 @@ test "the sum shows each wait between hops, and leaves out the sender's date" {
   expect tab.texts(css(".origin .when strong")) == ["14:20:01"]
   expect tab.texts(css(".sum > *")) == ["+3h 3s", "−2h 59m 56s", "+2s", "= 9s"]
   expect tab.is_visible("The waits add up to the time from hop 1 to hop 4.")
+}
+
+test "local times follow the change to summer time, and the wait stays the same" {
+  tab = open_blank_tab()
+  tab.set_time_zone("Europe/Oslo")
+  tab.visit("/")
+  tab.type(
+    "Paste raw headers",
+    "Received: by b; 28 Mar 2027 01:10 +0000\nReceived: by a; 27 Mar 2027 23:50 +0000",
+  )
+  expect tab.texts(css(".when > *")) == ["23:50:00", "27 Mar 2027", "01:10:00", "28 Mar 2027"]
+  tab.click("My time zone")
+  expect tab.texts(css(".when > *"))
+    == ["00:50:00", "28 Mar 2027", "UTC+1", "03:10:00", "28 Mar 2027", "UTC+2"]
+  expect tab.texts(css(".amount")) == ["+1h 20m"]
 }

@@ -16,7 +16,9 @@ pub view MyServers() {
     <h2>"Your servers"</h2>
     <MultiSelect
       aria-label="Add your servers"
-      placeholder="Name, domain or IP range"
+      placeholder={
+        if my_servers.entries.is_empty() { "Name, domain, address or IP range" } else { "Add…" }
+      }
       allows_custom={true}
       chosen={my_servers.entries.map(as_option)}
       options={@offered.map(as_option)}
@@ -29,11 +31,12 @@ pub view MyServers() {
       }
     </MultiSelect>
     <p class="muted">"A domain covers every server under it. This browser remembers the list."</p>
+    if desk.border == desk.journey.hops.size { <MarkDomain/> }
   </section>
 }
 
 // Offers to mark the domain that the message ended up in.
-pub view MarkDomain() {
+view MarkDomain() {
   if likely_domain(desk.journey.hops) is some(domain) {
     <button class="primary" on.click={my_servers.add(domain)}>"Mark {domain} as mine"</button>
   }
