@@ -5,6 +5,8 @@
 
 .summary { overflow-wrap: anywhere }
 .summary h2 { margin-block: 0.9rem 0.4rem; font-size: clamp(1.3rem, 2.4vw, 1.8rem); line-height: 1.2; outline: none }
+.row { clear: both }
+.detail { flex: 1 1 16rem }
 .alert { margin-top: 0.75rem }
 
 /* A message can have hundreds of recipients. */

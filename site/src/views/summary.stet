@@ -1,7 +1,10 @@
 // The answer, for someone who will read no further.
+import icons { Icon }
+import widgets/toasts
 import ../desk
 import ../my_servers
 import ../rules/marks { is_signed }
+import ../rules/report { write_report }
 import ../rules/verdict { judge, tally }
 import ../rules/wording { length }
 
@@ -18,12 +21,25 @@ pub view Summary() {
     </div>
     <Letter/>
     <h2 id="verdict" tabindex="-1" aria-live="polite">{@verdict.headline}</h2>
-    <p class="detail">{@verdict.detail}</p>
+    <div class="row">
+      <p class="detail">{@verdict.detail}</p>
+      <button on.click={copy_report()}><Icon name={icons.clipboard_copy}/>"Copy report"</button>
+    </div>
     if @has_lookalike {
       <p class="alert warning">"An unverified hop bears one of your names. It may be forged."</p>
     }
     <Figures/>
   </section>
+}
+
+action copy_report() {
+  skip if running
+
+  if await Clipboard.write(write_report(desk.journey, desk.border)) {
+    toasts.show("The report is ready to paste into a ticket.", kind: :success)
+  } else {
+    toasts.show("This browser wouldn't copy the report.", kind: :error)
+  }
 }
 
 view Letter() {

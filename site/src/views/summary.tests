@@ -31,3 +31,28 @@ test "a single hop has no overall time" {
   expect tab.texts(css(".summary dd")) == ["Unknown", "0", "0", "0 of 1"]
   expect tab.count(css(".sum")) == 0
 }
+
+test "the copied report has the verdict, each hop and the border" {
+  tab = open_tab("/")
+  tab.click("The boss's request")
+  tab.click("Hop 2 is mine")
+  tab.click("Copy report")
+  expect tab.copied() == """
+    The headers show no delay.
+    Every wait that can be measured is under a minute.
+
+    Subject: Urgent: wire this before five
+    From: Ingrid Holm <ingrid@harborline.example> [unverified]
+    Dated: 7 Jan 2027 15:48:18 UTC [unverified]
+       +2s: Prompt.
+    1. mailbox.harborline.example, 7 Jan 2027 15:48:20 UTC, id 0A1B2C3D4 [unverified]
+       +9s: Prompt.
+       Names don't match. The sender answered to mailbox.harborline.example, but it connected from vps-66.cheaphost.example (192.0.2.66).
+    --- Trust ends here. It came from vps-66.cheaphost.example (192.0.2.66). ---
+    2. mx1.harborline.example, 7 Jan 2027 15:48:29 UTC, id 3D55A90F8
+       +2s: Prompt.
+    3. mailbox.harborline.example, 7 Jan 2027 15:48:31 UTC, id E10C77B29
+
+    Overall: 11s
+    """
+}

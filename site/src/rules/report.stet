@@ -1,0 +1,54 @@
+// Writes the findings as plain text, for a ticket. Its times are in UTC, like most servers' logs.
+import ./journey { Journey }
+import ./remarks { explain_handoff, explain_wait, title }
+import ./stamp { Reading }
+import ./verdict { judge }
+import ./waits { Wait }
+import ./wording { clock, day, length, signed_length }
+
+pub fn write_report(journey: Journey, border: Int) -> Text {
+  verdict = judge(journey, border)
+  var lines: List<Text> = [verdict.headline, verdict.detail, ""]
+  lines.append(origin_lines(journey))
+  for index in 0..journey.hops.size { lines.append(hop_lines(journey, index, border)) }
+  if journey.overall is some(overall) { lines.push("\nOverall: {length(overall)}") }
+  lines.join("\n")
+}
+
+fn origin_lines(journey: Journey) -> List<Text> {
+  origin = journey.origin
+  var lines = List<Text>()
+  if not origin.subject.is_empty() { lines.push("Subject: {origin.subject}") }
+  if not origin.from.is_empty() { lines.push("From: {origin.from} [unverified]") }
+  if origin.time != :missing { lines.push("Dated: {in_utc(origin.time)} [unverified]") }
+  if journey.head_start() is some(wait) { lines.push(wait_line(wait)) }
+  lines
+}
+
+fn hop_lines(journey: Journey, index: Int, border: Int) -> List<Text> {
+  hop = journey.hops[index]
+  var lines = List<Text>()
+  if journey.wait_before(index) is some(wait) { lines.push(wait_line(wait)) }
+  is_mismatch = index > 0 and journey.handoff_to(index).is_mismatch()
+  if is_mismatch and explain_handoff(journey.hops[index - 1], hop) is some(remark) {
+    lines.push("   Names don't match. {remark}")
+  }
+
+  if index == border {
+    lines.push("--- Trust ends here. It came from {hop.source()}. ---")
+  }
+
+  id = if hop.queue_id.is_empty() { "" } else { ", id {hop.queue_id}" }
+  standing = if index < border { " [unverified]" } else { "" }
+  lines.push("{index + 1}. {hop.label()}, {in_utc(hop.time)}{id}{standing}")
+  lines
+}
+
+fn wait_line(wait: Wait) -> Text {
+  "   {signed_length(wait.seconds)}: {title(wait.kind())}. {explain_wait(wait)}".trim_end()
+}
+
+fn in_utc(time: Reading) -> Text {
+  instant = time.instant() else return "no readable time"
+  "{day(instant, 0)} {clock(instant, 0)} UTC"
+}
