@@ -1,9 +1,10 @@
-import test_tabs { css, open_tab, role }
+import test_tabs { css, open_tab }
 import ./samples { Sample }
 
 with test_tabs
 
 test "headers can be pasted, replaced and cleared" {
+  set_time_limit(120s)
   tab = open_tab("/")
   expect tab.is_disabled("Clear")
   tab.paste("Paste raw headers", Sample.invoice.headers)

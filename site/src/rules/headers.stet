@@ -1,6 +1,7 @@
 // Finds the header fields in whatever was pasted. Headers often reach a help desk inside a ticket,
 // so they may be quoted, indented, rewrapped or double-spaced, with other text around them.
 
+const long_paste_bytes = 50_000
 const margin_bytes = ascii_set(" \t>")
 const name_bytes = ascii_set_where(c => c is 'a'..='z' | 'A'..='Z' | '0'..='9' | '-' | '_' | '.')
 
@@ -23,6 +24,14 @@ pub fn read_headers(pasted: Str) -> Headers {
   starts = Set.of(fields.map(field => field.first_line))
   strays = lines.filter(line => line.is_received() and not starts.has(line.number))
   Headers { fields, stray_lines: strays.map(line => line.number) }
+}
+
+// An attachment would make the page's field slow. A short paste is kept whole, so that a blank line
+// which has cut the headers short can be found and removed.
+pub fn without_long_body(pasted: Str) -> Text {
+  if pasted.size < long_paste_bytes { return pasted }
+  last = read_headers(pasted).fields.last() else return pasted
+  pasted.lines()[..last.last_line].join("\n")
 }
 
 // Returns the lines that aren't blank, without their indents and quotation marks.

@@ -1,10 +1,20 @@
+import uploads
 import ../desk
+import ../intake
 
 pub view Inbox() {
   <section class="panel stack inbox">
     <header class="row">
       <h2>"Raw headers"</h2>
-      <button class="ghost small end" disabled={desk.pasted.is_empty()} on.click={desk.load("")}>
+      <uploads.FileButton
+        class="ghost small end"
+        accept=".eml,.txt"
+        multiple={false}
+        on.files={intake.open(value)}
+      >
+        "Open a file"
+      </uploads.FileButton>
+      <button class="ghost small" disabled={desk.pasted.is_empty()} on.click={desk.load("")}>
         "Clear"
       </button>
     </header>

@@ -1,0 +1,42 @@
+import test_tabs { css, open_tab }
+import ./samples { Sample }
+
+with test_tabs
+
+test "a second message replaces the first, which can be brought back" {
+  tab = open_tab("/")
+  tab.click("The late invoice")
+  tab.paste("Paste raw headers", Sample.forgery.headers)
+  expect tab.value("Paste raw headers") == Sample.forgery.headers
+  tab.click("Undo")
+  expect tab.value("Paste raw headers") == Sample.invoice.headers
+}
+
+test "a line that's pasted into the field is an edit, and elsewhere it's a new message" {
+  tab = open_tab("/")
+  tab.type("Paste raw headers", "Received: by b\n")
+  tab.paste("Paste raw headers", "Received: by a")
+  expect tab.texts(css(".server")) == ["a", "b"]
+  tab.paste("Copy report", "Received: by c")
+  tab.paste("Copy report", "a shopping list")
+  expect tab.texts(css(".server")) == ["c"]
+}
+
+test "a large file is opened without its attachment" {
+  set_time_limit(120s)
+  tab = open_tab("/")
+  attachment = "{"QUJD".repeat(19)}\n".repeat(30_000)
+  tab.add_file("late.eml", "message/rfc822", "{Sample.invoice.headers}\n{attachment}".bytes)
+  tab.drop_files(css(".drop-zone"), ["late.eml"])
+  expect tab.count(css(".hop")) == 6
+  expect tab.value("Paste raw headers") == Sample.invoice.headers.trim()
+}
+
+test "a file that isn't mail leaves the message as it was" {
+  tab = open_tab("/")
+  tab.click("The late invoice")
+  tab.add_file("cat.jpg", "image/jpeg", [0xff, 0xd8, 0xff])
+  tab.drop_files(css(".drop-zone"), ["cat.jpg"])
+  expect tab.has_text(css(".toast"), "No Received lines could be read from cat.jpg.")
+  expect tab.count(css(".hop")) == 6
+}
