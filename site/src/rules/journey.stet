@@ -3,8 +3,8 @@ import extra/mime
 import ./handoff { Handoff, compare }
 import ./headers { Field, read_headers }
 import ./hop { Hop, read_hops }
-import ./stamp { Reading, read_time }
-import ./waits { Wait, measure, overall }
+import ./stamp { Instant, Reading, read_time }
+import ./waits { Wait, measure, overall, senders_date }
 
 // The sender wrote all of this. Its date isn't a hop's, so it's no part of the overall difference.
 pub data Origin { subject: Text, from: Text, to: Text, written_time: Text, time: Reading }
@@ -12,6 +12,7 @@ pub data Origin { subject: Text, from: Text, to: Text, written_time: Text, time:
 pub data Journey {
   origin: Origin,
   hops: List<Hop>,
+  head_start: Wait?,
   waits: List<Wait>,
   overall: Int?,
   stray_lines: List<Int>,
@@ -28,6 +29,7 @@ pub fn read_journey(pasted: Str) -> Journey {
   Journey {
     origin,
     hops,
+    head_start: head_start(origin, times),
     waits: measure(times, sent: origin.time.instant()),
     overall: overall(times),
     stray_lines: headers.stray_lines,
@@ -58,14 +60,16 @@ fn text_of(fields: [Field], name: Str) -> Text {
   mime.decode_header_text(field.value).words().list().join(" ")
 }
 
+// Returns the wait from the sender's date to the first hop that has a time.
+fn head_start(origin: Origin, times: [Instant?]) -> Wait? {
+  wait = try measure([origin.time.instant()] + times).first_where(it => it.from == 0)
+  Wait { ..wait, from: senders_date, to: wait.to - 1 }
+}
+
+pub fn Journey.every_wait(self) -> List<Wait> { [@head_start].filter_map(wait => wait) + @waits }
+
 pub fn Journey.wait_before(self, index: Int) -> Wait? {
-  @waits.first_where(wait => wait.to == index)
+  if @head_start?.to == index { @head_start } else { @waits.first_where(wait => wait.to == index) }
 }
 
 pub fn Journey.handoff_to(self, index: Int) -> Handoff { compare(@hops[index - 1], @hops[index]) }
-
-// Returns the wait from the sender's date to the first hop, measured as if that date were a hop.
-pub fn Journey.head_start(self) -> Wait? {
-  times = [@origin.time.instant()] + @hops.map(hop => hop.time.instant())
-  measure(times).first_where(wait => wait.to == 1)
-}

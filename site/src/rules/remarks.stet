@@ -1,7 +1,7 @@
 // Says in words what each wait and each handoff means.
 import ./handoff { compare }
 import ./hop { Hop }
-import ./waits { Kind, Wait }
+import ./waits { Kind, Wait, senders_date }
 import ./wording { length }
 
 pub table title(kind: Kind) -> Str {
@@ -30,6 +30,10 @@ fn zone_hint(wait: Wait) -> Text? {
 }
 
 fn reach(wait: Wait) -> Text? {
+  if wait.from == senders_date {
+    return "It's from the sender's date, so it isn't in the totals."
+  }
+
   if wait.to == wait.from + 1 { return none }
   "It's measured from hop {wait.from + 1}, the last one with a readable time."
 }

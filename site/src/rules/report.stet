@@ -21,7 +21,6 @@ fn origin_lines(journey: Journey) -> List<Text> {
   if not origin.subject.is_empty() { lines.push("Subject: {origin.subject}") }
   if not origin.from.is_empty() { lines.push("From: {origin.from} [unverified]") }
   if origin.time != :missing { lines.push("Dated: {in_utc(origin.time)} [unverified]") }
-  if journey.head_start() is some(wait) { lines.push(wait_line(wait)) }
   lines
 }
 

@@ -1,6 +1,6 @@
 // Answers the help desk's question: where did the message wait, and whose fault was that?
 import ./journey { Journey }
-import ./waits { Wait, least_delay }
+import ./waits { Wait, least_delay, senders_date }
 import ./wording { length }
 
 pub table Outcome | postmark: Str {
@@ -15,28 +15,18 @@ pub data Verdict { outcome: Outcome, headline: Text, detail: Text }
 pub data Tally { real_delay: Int, disagreements: Int, mismatches: Int }
 
 pub fn judge(journey: Journey, border: Int) -> Verdict {
-  longest = journey.waits.filter(is_delay).max_by(wait => wait.real)
-  if journey.head_start() is some(early)
-      and is_delay(early)
-      and early.real > (longest?.real else 0) {
-    return Verdict {
-      outcome: :delayed,
-      headline: "It waited {real_length(early)} before it reached the first server.",
-      detail: "It sat in the sender's outbox, or else the sender's clock is wrong.",
-    }
-  }
-
-  wait = longest else return without_delay(journey)
-  (from, to) = (journey.hops[wait.from].label(), journey.hops[wait.to].label())
+  delays = journey.every_wait().filter(is_delay)
+  wait = delays.max_by(it => it.real) else return without_delay(journey)
+  from = if wait.from == senders_date { "the sender" } else { journey.hops[wait.from].label() }
   Verdict {
     outcome: :delayed,
-    headline: "It waited {real_length(wait)} between {from} and {to}.",
+    headline: "It waited {real_length(wait)} between {from} and {journey.hops[wait.to].label()}.",
     detail: blame(wait, border, journey.hops.size),
   }
 }
 
 pub fn tally(journey: Journey) -> Tally {
-  waits = every_wait(journey)
+  waits = journey.every_wait()
   var mismatches = 0
   for index in 1..journey.hops.size {
     if journey.handoff_to(index).is_mismatch() { mismatches += 1 }
@@ -58,7 +48,7 @@ fn without_delay(journey: Journey) -> Verdict {
     }
   }
 
-  if every_wait(journey).any(wait => wait.seconds.abs() >= least_delay) {
+  if journey.every_wait().any(wait => wait.seconds.abs() >= least_delay) {
     return Verdict {
       outcome: :clocks,
       headline: "The clocks disagree, and show no real delay.",
@@ -74,6 +64,10 @@ fn without_delay(journey: Journey) -> Verdict {
 }
 
 fn blame(wait: Wait, border: Int, hop_count: Int) -> Text {
+  if wait.from == senders_date {
+    return "It may have sat in the sender's outbox, or the sender's clock may be wrong."
+  }
+
   if border == hop_count {
     return "Mark your servers to see which side of them that was."
   }
@@ -88,10 +82,6 @@ fn blame(wait: Wait, border: Int, hop_count: Int) -> Text {
   }
 
   "That wait ended when your server accepted it. Its log will show whether it turned away earlier tries."
-}
-
-fn every_wait(journey: Journey) -> List<Wait> {
-  [journey.head_start()].filter_map(wait => wait) + journey.waits
 }
 
 fn is_delay(wait: Wait) -> Bool { wait.kind() == :delay }

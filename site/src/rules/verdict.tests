@@ -30,9 +30,14 @@ test "the blame follows the border" {
 
 test "a wait in the sender's outbox is named only if it's the longest" {
   expect judge(journey_at(["05:00", "06:00"], sent: "01:00"), 0).headline
-    == "It waited 4h before it reached the first server."
+    == "It waited 4h between the sender and s1."
   expect judge(journey_at(["05:00", "06:00"], sent: "04:30"), 0).headline
     == "It waited 1h between s1 and s2."
+}
+
+test "a wait since the sender's date isn't lost when the first hop has no time" {
+  journey = journey_at(["?", "05:00", "05:00"], sent: "01:00")
+  expect judge(journey, 0).headline == "It waited 4h between the sender and s2."
 }
 
 test "a first server's wrong clock is no delay on either side of it" {

@@ -8,9 +8,12 @@ pub const least_delay = 60
 // Clocks that are merely neglected are seldom more seconds apart than this.
 const ordinary_drift = 300
 
+// This stands for the sender's own date, where the position of a hop is expected.
+pub const senders_date = -1
+
 // A wait runs from one hop that has a time to the next. `real` is how many of its seconds no other
 // clock contradicts.
-pub data Wait { from: Size, to: Size, seconds: Int, real: Int }
+pub data Wait { from: Int, to: Int, seconds: Int, real: Int }
 
 pub type Kind = prompt | delay | doubtful | disagreement
 
@@ -104,7 +107,7 @@ spec fn are_in_step(waits: [Wait]) -> Bool {
 }
 
 spec fn is_measured(wait: Wait, times: [Instant?]) -> Bool {
-  wait.from < wait.to < times.size
+  0 <= wait.from < wait.to < times.size
     and times[wait.from] is some(start)
     and times[wait.to] is some(end)
     and wait.seconds == end - start

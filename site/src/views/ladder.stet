@@ -109,8 +109,8 @@ view Border(hop: Hop) {
 
 // Shows what happened on the way to the hop at `index`.
 view Gap(index: Int) {
-  live wait = if index == 0 { desk.journey.head_start() } else { desk.journey.wait_before(index) }
-  live start = if index == 0 { -1 } else { @wait?.from else (index - 1) }
+  live wait = desk.journey.wait_before(index)
+  live start = @wait?.from else (index - 1)
 
   <li class="gap kind-{(@wait?.kind() else :prompt).name}" class.unverified={@start < desk.border}>
     <div class="amount">
@@ -121,7 +121,6 @@ view Gap(index: Int) {
       if @wait is some(wait) {
         <p class="meaning">
           <strong>{remarks.title(wait.kind())}</strong> " " {remarks.explain_wait(wait)}
-          if index == 0 { " (This is before the first hop, so it isn't in the total.)" }
         </p>
       } else {
         <p class="meaning">"This wait can't be measured by itself."</p>

@@ -44,7 +44,7 @@ test "the copied report has the verdict, each hop and the border" {
     Subject: Urgent: wire this before five
     From: Ingrid Holm <ingrid@harborline.example> [unverified]
     Dated: 7 Jan 2027 15:48:18 UTC [unverified]
-       +2s: Prompt.
+       +2s: Prompt. It's from the sender's date, so it isn't in the totals.
     1. mailbox.harborline.example, 7 Jan 2027 15:48:20 UTC, id 0A1B2C3D4 [unverified]
        +9s: Prompt.
        Names don't match. The sender answered to mailbox.harborline.example, but it connected from vps-66.cheaphost.example (192.0.2.66).
