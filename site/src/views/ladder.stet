@@ -1,16 +1,11 @@
 // The ladder has a rung for each hop, with the waits between them.
 import icons { Icon }
 import ../desk
-import ../my_servers
-import ../shown_zone { Zone }
-import ../rules/marks { is_signed }
-import ../rules/trust { last_break }
-import ./evidence { Evidence }
-import ./marking { MarkHop }
 import ../rules/hop { Hop }
-import ../rules/remarks
-import ../rules/stamp { Reading }
-import ../rules/wording { clock, day, length, signed_length, zone_label }
+import ../rules/wording { length, signed_length }
+import ../shown_zone { Zone }
+import ./gap { Gap }
+import ./hop_rung { HopRung, OriginRung }
 
 pub view Ladder() {
   <section class="panel ladder">
@@ -46,57 +41,6 @@ view ZoneChoice() {
   </div>
 }
 
-// The sender wrote the date, so it's unverified whichever servers are marked.
-view OriginRung() {
-  <li class="origin unverified">
-    <When time={desk.journey.origin.time}/>
-    <div class="rail"><span class="node"><Icon name={icons.pen_line}/></span></div>
-    <div class="body">
-      <div class="row"><h3>"The sender's own date"</h3><span class="badge">"Unverified"</span></div>
-      <Written time={desk.journey.origin.time} text={desk.journey.origin.written_time}/>
-    </div>
-  </li>
-}
-
-view HopRung(index: Int, hop: Hop) {
-  var is_open = false
-
-  <li id="hop-{index + 1}" tabindex="-1" class="hop" class.unverified={index < desk.border}>
-    <When time={hop.time}/>
-    <div class="rail"><span class="node">"{index + 1}"</span></div>
-    <div class="body">
-      <div class="row">
-        <h3 class="server">{hop.label()}</h3>
-        if index < desk.border { <span class="badge">"Unverified"</span> }
-        <MarkHop index={index} hop={hop}/>
-      </div>
-      <div class="row">
-        <Written time={hop.time} text={hop.written_time}/>
-        <button
-          class="link"
-          aria-label="Details of hop {index + 1}"
-          aria-expanded={@is_open}
-          on.click={@is_open = not @is_open}
-        >
-          if @is_open { "Hide details" } else { "Details" }
-        </button>
-      </div>
-      if @is_open { <Evidence hop={hop}/> }
-      if index < desk.border and is_signed(hop, my_servers.marks) { <Lookalike/> }
-    </div>
-  </li>
-}
-
-view Lookalike() {
-  index = last_break(desk.journey.hops, my_servers.marks) else return
-
-  <p class="note lookalike">
-    <strong>"It has your name, but it may be forged"</strong>
-    "Afterward, hop {index + 1} got the message from {desk.journey.hops[index].source()}, "
-    "which could have written this line. If that machine is yours too, add it to your servers."
-  </p>
-}
-
 view Border(hop: Hop) {
   <li class="border">
     <Icon name={icons.shield_check}/>
@@ -105,40 +49,6 @@ view Border(hop: Hop) {
       "Your server got it from {hop.source()}. Everything earlier is only claimed."
     </p>
   </li>
-}
-
-// Shows what happened on the way to the hop at `index`.
-view Gap(index: Int) {
-  live wait = desk.journey.wait_before(index)
-  live start = @wait?.from else (index - 1)
-
-  <li class="gap kind-{(@wait?.kind() else :prompt).name}" class.unverified={@start < desk.border}>
-    <div class="amount">
-      if @wait is some(wait) { {signed_length(wait.seconds)} } else { "?" }
-    </div>
-    <div class="rail"></div>
-    <div class="body">
-      if @wait is some(wait) {
-        <p class="meaning">
-          <strong>{remarks.title(wait.kind())}</strong> " " {remarks.explain_wait(wait)}
-        </p>
-      } else {
-        <p class="meaning">"This wait can't be measured by itself."</p>
-      }
-      if index > 0 { <Names index={index}/> }
-    </div>
-  </li>
-}
-
-view Names(index: Int) {
-  remark =
-    remarks.explain_handoff(desk.journey.hops[index - 1], desk.journey.hops[index]) else return
-
-  if desk.journey.handoff_to(index).is_mismatch() {
-    <p class="note mismatch"><strong>"Names don't match"</strong>{remark}</p>
-  } else {
-    <p class="muted related">{remark}</p>
-  }
 }
 
 view Sum() {
@@ -157,30 +67,4 @@ view Sum() {
       "The waits add up to the time from hop {first.from + 1} to hop {last.to + 1}."
     </p>
   </footer>
-}
-
-view When(time: Reading) {
-  <div class="when">
-    if time.instant() is some(instant) {
-      offset = shown_zone.offset_at(instant)
-      <strong>{clock(instant, offset)}</strong>
-      <small>{day(instant, offset)}</small>
-      if shown_zone.zone == :local { <small>{zone_label(offset)}</small> }
-    } else {
-      <strong class="muted">"No time"</strong>
-    }
-  </div>
-}
-
-view Written(time: Reading, text: Str) {
-  <p class="written">
-    match time {
-      :readable(
-        stamp
-      ) => "Its clock said {clock(stamp.instant, stamp.offset)}, {zone_label(stamp.offset)}."
-      :missing => "It recorded no time."
-      :no_zone => "Its time, “{text}”, has no clear zone, so it isn't used."
-      :garbled => "Its time, “{text}”, can't be read."
-    }
-  </p>
 }

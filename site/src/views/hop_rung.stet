@@ -1,0 +1,87 @@
+// The ladder's rungs, each of which is one machine's claim to have had the message at some time.
+import icons { Icon }
+import ../desk
+import ../my_servers
+import ../rules/hop { Hop }
+import ../rules/marks { is_signed }
+import ../rules/stamp { Reading }
+import ../rules/trust { last_break }
+import ../rules/wording { clock, day, zone_label }
+import ../shown_zone
+import ./evidence { Evidence }
+import ./marking { MarkHop }
+
+// The sender wrote the date, so it's unverified whichever servers are marked.
+pub view OriginRung() {
+  <li class="origin unverified">
+    <When time={desk.journey.origin.time}/>
+    <div class="rail"><span class="node"><Icon name={icons.pen_line}/></span></div>
+    <div class="body">
+      <div class="row"><h3>"The sender's own date"</h3><span class="badge">"Unverified"</span></div>
+      <Written time={desk.journey.origin.time} text={desk.journey.origin.written_time}/>
+    </div>
+  </li>
+}
+
+pub view HopRung(index: Int, hop: Hop) {
+  var is_open = false
+
+  <li id="hop-{index + 1}" tabindex="-1" class="hop" class.unverified={index < desk.border}>
+    <When time={hop.time}/>
+    <div class="rail"><span class="node">"{index + 1}"</span></div>
+    <div class="body">
+      <div class="row">
+        <h3 class="server">{hop.label()}</h3>
+        if index < desk.border { <span class="badge">"Unverified"</span> }
+        <MarkHop index={index} hop={hop}/>
+      </div>
+      <div class="row">
+        <Written time={hop.time} text={hop.written_time}/>
+        <button
+          class="link"
+          aria-label="Details of hop {index + 1}"
+          aria-expanded={@is_open}
+          on.click={@is_open = not @is_open}
+        >
+          if @is_open { "Hide details" } else { "Details" }
+        </button>
+      </div>
+      if @is_open { <Evidence hop={hop}/> }
+      if index < desk.border and is_signed(hop, my_servers.marks) { <Lookalike/> }
+    </div>
+  </li>
+}
+
+view Lookalike() {
+  index = last_break(desk.journey.hops, my_servers.marks) else return
+
+  <p class="note lookalike">
+    <strong>"It has your name, but it may be forged"</strong>
+    "Afterward, hop {index + 1} got the message from {desk.journey.hops[index].source()}, "
+    "which could have written this line. If that machine is yours too, add it to your servers."
+  </p>
+}
+
+view When(time: Reading) {
+  <div class="when">
+    if time.instant() is some(instant) {
+      offset = shown_zone.offset_at(instant)
+      <strong>{clock(instant, offset)}</strong>
+      <small>{day(instant, offset)}</small>
+      if shown_zone.zone == :local { <small>{zone_label(offset)}</small> }
+    } else {
+      <strong class="muted">"No time"</strong>
+    }
+  </div>
+}
+
+view Written(time: Reading, text: Str) {
+  <p class="written">
+    match time {
+      :readable(it) => "Its clock said {clock(it.instant, it.offset)}, {zone_label(it.offset)}."
+      :missing => "It recorded no time."
+      :no_zone => "Its time, “{text}”, has no clear zone, so it isn't used."
+      :garbled => "Its time, “{text}”, can't be read."
+    }
+  </p>
+}
