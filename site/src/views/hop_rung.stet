@@ -54,11 +54,17 @@ pub view HopRung(index: Int, hop: Hop) {
 
 view Lookalike() {
   index = last_break(desk.journey.hops, my_servers.marks) else return
+  later = desk.journey.hops[index]
 
   <p class="note lookalike">
     <strong>"It has your name, but it may be forged"</strong>
-    "Afterward, hop {index + 1} got the message from {desk.journey.hops[index].source()}, "
-    "which could have written this line. If that machine is yours too, add it to your servers."
+    "Afterward, hop {index + 1} got the message from {later.source()}, "
+    "which isn't marked as yours and could have written this line. "
+    if later.sender?.address is some(address) {
+      <button class="link" on.click={my_servers.add("{address}")}>
+        "I know that {address} is mine"
+      </button>
+    }
   </p>
 }
 

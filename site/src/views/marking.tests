@@ -50,3 +50,18 @@ test "a mistyped mark is pointed out" {
   tab.press("enter")
   expect tab.has_text(css(".chip"), "not a name or an address")
 }
+
+test "a handoff over a public address is trusted once that address is marked" {
+  tab = open_tab("/")
+  tab.type(
+    "Paste raw headers",
+    """
+      Received: from MX.ours.example (2001:db8::20) by box.ours.example
+      Received: from out.theirs.example (192.0.2.1) by mx.ours.example
+      """,
+  )
+  tab.click("Mark ours.example as mine")
+  expect tab.count(css(".hop.unverified .lookalike")) == 1
+  tab.click("I know that 2001:db8::20 is mine")
+  expect tab.count(css(".hop.unverified, .lookalike")) == 0
+}
