@@ -45,6 +45,12 @@ test "nothing that a sender says is taken for what the server saw" {
   expect sender_in("by (found [192.0.2.1])") == "by found 192.0.2.1"
 }
 
+test "a sender's certificate or login can't supply its address or its lookup" {
+  certified = "said (unknown [192.0.2.1]) (using TLSv1.3) (Client CN \"a helo b 192.0.2.9\")"
+  expect sender_in(certified) == "said - 192.0.2.1"
+  expect sender_in("found ([192.0.2.1] helo=said ident=a@192.0.2.9)") == "said found 192.0.2.1"
+}
+
 test "a line may lack its sender, its server, its semicolon or its time" {
   expect hop_of("by mx (Postfix, from userid 0); 5 Jan 2027 10:00 +0000").sender is none
   expect hop_of("(qmail 12 invoked by uid 89); 5 Jan 2027 10:00 -0000").server is none

@@ -22,8 +22,10 @@ pub fn Sender.hosts(self) -> List<Host> {
 pub fn read_sender(tokens: [Token]) -> Sender {
   has_word = tokens.first()?.is_comment == false
   first = if has_word { read_host(tokens[0].text) } else { none }
-  notes = tokens[if has_word { 1 } else { 0 }..].map(words_in)
-  greeted = notes.filter_map(greeting_in).first()
+
+  // Later notes can quote the sender's certificate or login, which may say anything.
+  notes = tokens[if has_word { 1 } else { 0 }..min(3, tokens.size)].map(words_in)
+  greeted = greeting_in(notes.first() else [])
   var sightings = notes.flat_map(sightings_in)
   if sightings.is_empty() and first is some(:address(address)) {
     sightings.push(Sighting { address, lookup: none })
@@ -50,6 +52,7 @@ fn sightings_in(words: List<Text>) -> List<Sighting> {
   var sightings = List<Sighting>()
   for i, word in words {
     if i > 0 and words[i - 1] is "helo" | "ehlo" { continue }
+    if word.starts_with("ident=") { continue }
     address = read_address(without_user(word)) else continue
 
     // Sendmail adds "may be forged" when the name doesn't lead back to the address.
