@@ -40,13 +40,20 @@ fn reach(wait: Wait) -> Text? {
 
 // Returns none if the names match, or can't be compared.
 pub fn explain_handoff(before: Hop, after: Hop) -> Text? {
-  sender = try after.sender
-  told = sender.greeting?.label() else after.source()
   match compare(before, after) {
     :same | :unknown => none
-    :related => "The next server knew {before.label()} as {told}."
+    :related => "The next server knew {before.label()} as {account_of(after)}."
     :disputed => "The sender answered to {before.label()}, but it connected from {after.source()}."
-    :different => "{before.label()} had it, but the next server got it from {after.source()}. "
+    :different => "{before.label()} had it, but the next server got it from {account_of(after)}. "
       + "A hop may be missing, renamed or forged."
+  }
+}
+
+// Where no name was looked up, the greeting is the name that was compared.
+fn account_of(hop: Hop) -> Text {
+  match (hop.sender?.lookup, hop.sender?.greeting, hop.sender?.address) {
+    (none, some(greeting), some(address)) => "{greeting.label()} ({address})"
+    (none, some(greeting), none) => greeting.label()
+    else => hop.source()
   }
 }
