@@ -19,6 +19,8 @@ type Line { number: Int, indent: Int, text: Text }
 pub fn Field.is_received(self) -> Bool { @name == "received" }
 
 pub fn read_headers(pasted: Str) -> Headers {
+  claim fields_are_in_order(result.fields)
+
   lines = filled_lines(pasted)
   fields = unfold(header_block(lines))
   starts = Set.of(fields.map(field => field.first_line))
@@ -36,6 +38,8 @@ pub fn without_long_body(pasted: Str) -> Text {
 
 // Returns the lines that aren't blank, without their indents and quotation marks.
 fn filled_lines(pasted: Str) -> List<Line> {
+  claim lines_are_in_order(result)
+
   var lines = List<Line>()
   plain = pasted.replace("\u{a0}", " ").replace("\u{feff}", "")
   for index, line in plain.lines() {
@@ -68,6 +72,8 @@ fn is_double_spaced(lines: [Line]) -> Bool {
 
 // A line that has no name continues the field before it, even if it has lost its indent.
 fn unfold(lines: [Line]) -> List<Field> {
+  claim if lines_are_in_order(lines) { fields_are_in_order(result) }
+
   margin = lines.first_where(line => line.is_received())?.indent else 0
   var fields = List<Field>()
   for line in lines {
@@ -94,3 +100,15 @@ fn Line.as_field(self) -> Field? {
 }
 
 fn Line.is_received(self) -> Bool { @as_field()?.is_received() else false }
+
+spec fn lines_are_in_order(lines: [Line]) -> Bool {
+  every later in 0..lines.size {
+    every i in 0..later { lines[i].number < lines[later].number }
+  }
+}
+
+spec fn fields_are_in_order(fields: [Field]) -> Bool {
+  every later in 0..fields.size {
+    every i in 0..later { fields[i].first_line < fields[later].first_line }
+  }
+}

@@ -19,6 +19,7 @@ pub data Journey {
 }
 
 pub fn read_journey(pasted: Str) -> Journey {
+  claim climbs_the_paste(result.hops)
   claim adds_up(result.hops, result.waits)
   claim result.waits.sum(wait => wait.seconds) == (result.overall else 0)
 
@@ -34,6 +35,11 @@ pub fn read_journey(pasted: Str) -> Journey {
     overall: overall(times),
     stray_lines: headers.stray_lines,
   }
+}
+
+// Each hop was pasted above the one before it, so no time stamp can have changed their order.
+spec fn climbs_the_paste(hops: [Hop]) -> Bool {
+  every i in 1..hops.size { hops[i].field.first_line < hops[i - 1].field.first_line }
 }
 
 // When every hop has a readable time, the signed waits add up to the last time minus the first.
