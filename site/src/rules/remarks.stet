@@ -20,7 +20,8 @@ fn meaning(wait: Wait) -> Text? {
     :disagreement => "It seems to arrive before it left, so one of the two clocks is wrong."
     :doubtful => "Time runs backward elsewhere on the way, by enough to explain this."
     :delay if wait.real < wait.seconds => "At least {length(wait.real)} of this is real. The other {length(wait.seconds - wait.real)} may be a wrong clock."
-    else => none
+    :delay => "The message seems to have spent this long waiting to be passed on."
+    :prompt => none
   }
 }
 
@@ -31,7 +32,7 @@ fn zone_hint(wait: Wait) -> Text? {
 
 fn reach(wait: Wait) -> Text? {
   if wait.from == senders_date {
-    return "It's from the sender's date, so it isn't in the totals."
+    return "This counts from the sender's date, so it isn't in the sum."
   }
 
   if wait.to == wait.from + 1 { return none }

@@ -51,7 +51,7 @@ fn without_delay(journey: Journey) -> Verdict {
   if journey.every_wait().any(wait => wait.seconds.abs() >= least_delay) {
     return Verdict {
       outcome: :clocks,
-      headline: "The clocks disagree, and show no real delay.",
+      headline: "The clocks disagree, so no delay is certain.",
       detail: "Time runs backward on the way, so at least one clock is wrong.",
     }
   }

@@ -3,4 +3,9 @@
 .primary { height: auto; white-space: normal; overflow-wrap: anywhere }
 
 .mine { margin-inline-start: auto }
-.mine[aria-pressed="true"] { border-color: var(--prompt); background: var(--selected); color: var(--prompt) }
+
+.mine[aria-pressed="true"] {
+  border-color: var(--prompt);
+  background: var(--selected);
+  color: var(--prompt);
+}

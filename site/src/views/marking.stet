@@ -30,7 +30,10 @@ pub view MyServers() {
         if read_mark(entry.value) is none { <em class="danger">" (not a name or an address)"</em> }
       }
     </MultiSelect>
-    <p class="muted">"A domain covers every server under it. This browser remembers the list."</p>
+    <p class="muted">
+      "Trust ends where a message reached these. "
+      "A domain covers every server under it. This browser remembers the list."
+    </p>
     if desk.border == desk.journey.hops.size { <MarkDomain/> }
   </section>
 }

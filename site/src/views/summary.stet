@@ -60,9 +60,9 @@ view Figures() {
     <div><dt>"Overall"</dt><dd>{desk.journey.overall.map(length) else "Unknown"}</dd></div>
     if desk.journey.overall is not none {
       <div>
-        <dt>"Real delay"</dt>
+        <dt>"Real delay in transit"</dt>
         <dd>
-          if @counts.real_delay == 0 { "None" } else { {length(@counts.real_delay)} }
+          if @counts.real_delay == 0 { "None found" } else { {length(@counts.real_delay)} }
         </dd>
       </div>
     }

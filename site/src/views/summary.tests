@@ -21,7 +21,7 @@ test "a prompt message still gets a warning if it borrows our name" {
   tab = open_tab("/")
   tab.click("The boss's request")
   tab.click("Mark harborline.example as mine")
-  expect tab.texts(css(".summary dd")) == ["11s", "None", "0", "1", "2 of 3"]
+  expect tab.texts(css(".summary dd")) == ["11s", "None found", "0", "1", "2 of 3"]
   expect tab.has_text(css(".summary .alert"), "may be forged")
 }
 
@@ -44,7 +44,7 @@ test "the copied report has the verdict, each hop and the border" {
     Subject: Urgent: wire this before five
     From: Ingrid Holm <ingrid@harborline.example> [unverified]
     Dated: 7 Jan 2027 15:48:18 UTC [unverified]
-       +2s: Prompt. It's from the sender's date, so it isn't in the totals.
+       +2s: Prompt. This counts from the sender's date, so it isn't in the sum.
     1. mailbox.harborline.example, 7 Jan 2027 15:48:20 UTC, id 0A1B2C3D4 [unverified]
        +9s: Prompt.
        Names don't match. The sender answered to mailbox.harborline.example, but it connected from vps-66.cheaphost.example (192.0.2.66).

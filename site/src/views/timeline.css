@@ -11,7 +11,15 @@
   text-align: start;
 }
 
-.stop span { display: block; width: var(--labels); padding-inline: 0.5rem 1rem; overflow: hidden; text-overflow: ellipsis; white-space: nowrap }
+.stop span {
+  display: block;
+  width: var(--labels);
+  padding-inline: 0.5rem 1rem;
+  overflow: hidden;
+  text-overflow: ellipsis;
+  white-space: nowrap;
+}
+
 .stop:hover span { text-decoration: underline }
 .unverified { background: var(--hatch) }
 
@@ -34,13 +42,27 @@ text { fill: var(--muted-foreground); font-size: 0.75rem; text-anchor: middle }
 circle { fill: var(--prompt); stroke: var(--prompt); stroke-width: 2 }
 .hollow { fill: var(--sheet) }
 
-.legend { display: flex; flex-wrap: wrap; gap: 0.2rem 1rem; margin-block: 0; padding: 0; font-size: 0.82rem; color: var(--muted-foreground) }
+.legend {
+  display: flex;
+  flex-wrap: wrap;
+  gap: 0.2rem 1rem;
+  margin-block: 0;
+  padding: 0;
+  font-size: 0.82rem;
+  color: var(--muted-foreground);
+}
+
 .legend li { display: flex; align-items: center; gap: 0.4rem; margin: 0 }
 .legend li::before { content: ""; width: 1.2rem; border-top: 2px solid var(--tone) }
 .legend .kind-delay::before { border-top-width: 5px }
 .legend .kind-doubtful::before { border-top-style: dashed }
 .legend .kind-disagreement::before { border-top: 3px dotted var(--tone) }
-.legend .shading::before { height: 0.9rem; border: 1px solid var(--border); background: var(--hatch) }
+
+.legend .shading::before {
+  height: 0.9rem;
+  border: 1px solid var(--border);
+  background: var(--hatch);
+}
 
 @media (max-width: 40rem) {
   text { font-size: 0.6rem }
