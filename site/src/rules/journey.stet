@@ -4,7 +4,7 @@ import ./handoff { Handoff, compare }
 import ./headers { Field, read_headers }
 import ./hop { Hop, read_hops }
 import ./stamp { Instant, Reading, read_time }
-import ./waits { Wait, measure, overall, senders_date }
+import ./waits { Wait, are_in_step, measure, overall, senders_date }
 
 // The sender wrote all of this. Its date isn't a hop's, so it's no part of the overall difference.
 pub data Origin { subject: Text, from: Text, to: Text, written_time: Text, time: Reading }
@@ -20,6 +20,7 @@ pub data Journey {
 
 pub fn read_journey(pasted: Str) -> Journey {
   claim climbs_the_paste(result.hops)
+  claim every wait in result.waits { is_between_hops(wait, result.hops) }
   claim adds_up(result.hops, result.waits)
   claim result.waits.sum(wait => wait.seconds) == (result.overall else 0)
 
@@ -42,12 +43,22 @@ spec fn climbs_the_paste(hops: [Hop]) -> Bool {
   every i in 1..hops.size { hops[i].field.first_line < hops[i - 1].field.first_line }
 }
 
-// When every hop has a readable time, the signed waits add up to the last time minus the first.
+spec fn is_between_hops(wait: Wait, hops: [Hop]) -> Bool {
+  if not (0 <= wait.from < wait.to < hops.size) { return false }
+  :readable(start) = hops[wait.from].time else return false
+  :readable(end) = hops[wait.to].time else return false
+  wait.seconds == end.instant - start.instant
+}
+
+// When every hop has a readable time, there's a wait from each to the next, and the signed waits
+// add up to the last time minus the first.
 spec fn adds_up(hops: [Hop], waits: [Wait]) -> Bool {
   if hops.is_empty() or hops.any(hop => hop.time is not :readable(_)) { return true }
   :readable(first) = hops[0].time else return false
   :readable(last) = hops[hops.size - 1].time else return false
-  waits.sum(wait => wait.seconds) == last.instant - first.instant
+  waits.size == hops.size - 1
+    and are_in_step(waits)
+    and waits.sum(wait => wait.seconds) == last.instant - first.instant
 }
 
 fn read_origin(fields: [Field]) -> Origin {

@@ -102,7 +102,7 @@ spec fn first_time(times: [Instant?]) -> Int {
   times[first] else 0
 }
 
-spec fn are_in_step(waits: [Wait]) -> Bool {
+pub spec fn are_in_step(waits: [Wait]) -> Bool {
   every i, wait in waits { wait.from == i and wait.to == i + 1 }
 }
 
