@@ -65,3 +65,21 @@ test "a handoff over a public address is trusted once that address is marked" {
   tab.click("I know that 2001:db8::20 is mine")
   expect tab.count(css(".hop.unverified, .lookalike")) == 0
 }
+
+test "a wait that starts at an unverified time is shaded, even past the border" {
+  tab = open_tab("/")
+  tab.click("The customs papers")
+  tab.click("Hop 3 is mine")
+  expect tab.texts(css(".gap.unverified .amount")) == ["0s", "+5m 7s", "?", "+47m 10s"]
+  tab.click("Hop 2 is mine")
+  expect tab.texts(css(".gap.unverified .amount")) == ["0s", "+5m 7s"]
+}
+
+test "the message's own servers are suggested as she types" {
+  tab = open_tab("/")
+  tab.click("The late invoice")
+  tab.type("Add your servers", "MX")
+  expect tab.texts(css("[role=option]")) == ["mx1.harborline.example"]
+  tab.click(css("[role=option]"))
+  expect tab.texts(css(".border + .hop .node")) == ["4"]
+}

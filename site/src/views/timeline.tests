@@ -28,6 +28,7 @@ test "a stop is shaded as its rung is, and leads to it" {
   tab.type("Paste raw headers", zigzag)
   tab.click("Hop 3 is mine")
   expect tab.texts(css(".stop.unverified")) == ["1 a", "2 b"]
+  expect tab.count(css("circle.hollow")) == 2
   tab.click("Go to hop 4, d")
   expect tab.is_focused(css("#hop-4"))
 }
