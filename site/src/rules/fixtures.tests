@@ -5,3 +5,50 @@ import ./hop { Hop, read_hops }
 pub fn hops_from(values: List<Text>) -> List<Hop> {
   read_hops(read_headers(values.reversed().map(value => "Received: {value}").join("\n")).fields)
 }
+
+// These are the ways in which servers record a sender whose address has no name of ours.
+pub fn from_clauses(greeting: Str, address: Str) -> List<Text> {
+  [
+    "from {greeting} (unknown [{address}])",
+    "from {greeting} (vps.theirs.example[{address}])",
+    "from {greeting} ([{address}])",
+    "from {greeting} ({address})",
+    "from {greeting} [{address}]",
+    "from {greeting}(mailfrom:a@box.ours.example ip:{address})",
+    "from [{address}] (helo={greeting})",
+    "from vps.theirs.example ([{address}]:4021 helo={greeting})",
+    "from unknown (HELO {greeting}) ({address})",
+  ]
+}
+
+// Builds a greeting from the pieces that a forger would try.
+pub fn hostile_greeting(picks: [u8]) -> Text {
+  pieces = [
+    "box.ours.example",
+    "localhost",
+    " ",
+    " ",
+    "(",
+    ")",
+    "[",
+    "]",
+    ";",
+    " by ",
+    " from ",
+    " id ",
+    "@",
+    " a b ",
+    "10.0.0.1",
+    " ([10.0.0.1])",
+    " (box.ours.example",
+    " (HELO a)",
+    " helo=",
+    "é",
+    " (box.ours.example [93.184.216.66])",
+    " by box.ours.example",
+    "; 5 Jan 2027 01:00 +0000",
+    " Received: ",
+    " Date: ",
+  ]
+  picks.map(pick => pieces[Int(pick) % pieces.size]).join("")
+}

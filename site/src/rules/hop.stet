@@ -4,6 +4,7 @@ import ./clauses { split_clauses }
 import ./headers { Field }
 import ./host { Host, read_address, read_host }
 import ./sender { Sender, read_sender }
+import ./sightings { Sighting, find_sightings, has_only_greeting }
 import ./stamp { Reading, read_time }
 
 const angle_brackets = ascii_set("<>")
@@ -14,6 +15,9 @@ pub data Hop {
   server_address: Addr?,
   // There's no sender when one program passes the message to another on the same machine.
   sender: Sender?,
+  // `sender` is the likeliest reading of the line. These are all the addresses that could be its.
+  sightings: List<Sighting>,
+  has_only_greeting: Bool,
   protocol: Text,
   queue_id: Text,
   recipient: Text,
@@ -35,11 +39,14 @@ fn read_hop(field: Field) -> Hop {
 
   clauses = split_clauses(field.value)
   has_sender = clauses.by_keyword.has("from")
+  sightings = find_sightings(field.value)
   Hop {
     field,
     server: read_host(clauses.words("by").first() else ""),
     server_address: clauses.tokens("by").filter_map(token => read_address(token.text)).first(),
     sender: if has_sender { read_sender(clauses.tokens("from")) } else { none },
+    sightings,
+    has_only_greeting: has_only_greeting(field.value),
     protocol: clauses.words("with").join(" "),
     queue_id: clauses.words("id").first() else "",
     recipient: (clauses.words("for").first() else "").trim_chars(angle_brackets),

@@ -35,6 +35,14 @@ test "each mail server's way of naming the sender is understood" {
   expect sender_in("said") == "said - -"
 }
 
+test "an address is read from an untidy note, or after a greeting of several words" {
+  expect sender_in("said (found[192.0.2.1])") == "said found 192.0.2.1"
+  expect sender_in("said(mailfrom:a@b.example ip:192.0.2.1)") == "said - 192.0.2.1"
+  expect sender_in("said a b (found [192.0.2.1])") == "said found 192.0.2.1"
+  expect sender_in("said;x (192.0.2.1)") == "said - 192.0.2.1"
+  expect sender_in("[10.0.0.1] (unknown[192.0.2.1])") == "10.0.0.1 - 192.0.2.1"
+}
+
 test "nothing that a sender says is taken for what the server saw" {
   expect sender_in("[10.0.0.1] (unknown [192.0.2.1])") == "10.0.0.1 - 192.0.2.1"
   expect sender_in("[192.0.2.1] (helo=[10.0.0.1])") == "10.0.0.1 - 192.0.2.1"

@@ -1,4 +1,5 @@
 // Says in words what each wait and each handoff means.
+import addr { Addr }
 import ./handoff { compare }
 import ./hop { Hop }
 import ./waits { Kind, Wait, senders_date }
@@ -57,4 +58,18 @@ fn account_of(hop: Hop) -> Text {
     (none, some(greeting), none) => greeting.label()
     else => hop.source()
   }
+}
+
+// Says why the hop at `index` doesn't vouch for an earlier line.
+pub fn explain_break(index: Int, hop: Hop, outside: Addr?) -> Text {
+  start = "Afterward, hop {index + 1}"
+  address = outside
+    else return "{start} got the message from {hop.source()}, which could have written this line."
+  source = if hop.sender?.address == address {
+    "got the message from {hop.source()}"
+  } else {
+    "may have got the message from {address}"
+  }
+
+  "{start} {source}. That address isn't marked as yours, and could have written this line."
 }

@@ -2,6 +2,7 @@
 import addr { Addr }
 import ./clauses { Token }
 import ./host { Host, is_internal, read_address, read_host }
+import ./sightings { Sighting, find_sightings }
 
 pub data Sender {
   // This is the name that the sender gave for itself, and it can give any.
@@ -10,8 +11,6 @@ pub data Sender {
   address: Addr? = none,
   lookup: Host? = none,
 }
-
-type Sighting { address: Addr, lookup: Host? }
 
 pub fn Sender.hosts(self) -> List<Host> {
   [@greeting, @lookup, @address.map(address => Host.address(address))].filter_map(host => host)
@@ -24,9 +23,11 @@ pub fn read_sender(tokens: [Token]) -> Sender {
   first = if has_word { read_host(tokens[0].text) } else { none }
 
   // Later notes can quote the sender's certificate or login, which may say anything.
-  notes = tokens[if has_word { 1 } else { 0 }..min(3, tokens.size)].map(words_in)
+  rest = tokens[if has_word { 1 } else { 0 }..]
+  notes = rest.first_items(if has_word { 2 } else { 3 }).map(words_in)
   greeted = greeting_in(notes.first() else [])
   var sightings = notes.flat_map(sightings_in)
+  if sightings.is_empty() and greeted is none { sightings = first_sightings(rest) }
   if sightings.is_empty() and first is some(:address(address)) {
     sightings.push(Sighting { address, lookup: none })
   }
@@ -37,6 +38,11 @@ pub fn read_sender(tokens: [Token]) -> Sender {
     else return Sender { greeting: first, address: seen?.address, lookup: seen?.lookup }
   lookup = if first is some(:name(_)) { first } else { none }
   Sender { greeting: read_host(greeting), address: seen?.address, lookup }
+}
+
+// In any other style, the first token that has an address is the likeliest to have the sender's.
+fn first_sightings(tokens: [Token]) -> List<Sighting> {
+  tokens.map(token => find_sightings("({token.text})")).first_where(it => not it.is_empty()) else []
 }
 
 fn words_in(token: Token) -> List<Text> {

@@ -1,9 +1,11 @@
 // Finds where trust ends. A sender can put any Received lines it likes into a message, even ones
 // that bear the technician's own names. It can't touch those that are added afterward, so trust
 // starts at the last hop and reaches back only while each server vouches for the one before it.
+import addr { Addr }
 import ./hop { Hop }
-import ./host { is_internal }
+import ./host { Host, is_internal }
 import ./marks { Mark, is_marked, is_signed }
+import ./sightings { Sighting }
 
 // Returns the first verified hop, or `hops.size` if there's none. All before it are unverified.
 pub fn find_border(hops: [Hop], marks: [Mark]) -> Size {
@@ -39,24 +41,43 @@ pub fn last_break(hops: [Hop], marks: [Mark]) -> Size? {
 
 // Says whether a hop got the message from its own machine, its own network or a marked server.
 fn vouches(hop: Hop, marks: [Mark]) -> Bool {
+  if outside_address(hop, marks) is not none { return false }
   sender = hop.sender else return true
-  if sender.lookup is some(name) and is_marked(name, marks) { return true }
-  if sender.address is some(address) {
-    return is_internal(address) or is_marked(:address(address), marks)
+  if sender.address is not none { return true }
+
+  // A greeting proves nothing, so it counts only when nothing else was recorded.
+  greeting = sender.greeting else return false
+  hop.has_only_greeting and (greeting.is_loopback() or is_marked(greeting, marks))
+}
+
+// Returns an address that the hop may have got the message from, and that isn't the technician's.
+pub fn outside_address(hop: Hop, marks: [Mark]) -> Addr? {
+  if hop.sender?.address is some(address) {
+    if not is_ours(Sighting { address, lookup: hop.sender?.lookup }, marks) { return address }
   }
 
-  // A greeting proves nothing, so it counts only when no address was recorded.
-  sender.greeting is some(greeting) and (greeting.is_loopback() or is_marked(greeting, marks))
+  hop.sightings.last_where(seen => not is_ours(seen, marks))?.address
+}
+
+fn is_ours(seen: Sighting, marks: [Mark]) -> Bool {
+  if seen.lookup is some(name) and is_marked(name, marks) { return true }
+  is_internal(seen.address) or is_marked(:address(seen.address), marks)
 }
 
 spec fn is_reached(hops: [Hop], index: Int, marks: [Mark]) -> Bool {
   every later in index + 1..hops.size { vouches(hops[later], marks) }
 }
 
-// A stranger has a public address, and neither that nor the name it was looked up as is marked.
+// One stranger's address is enough, even if the line was read as naming another sender.
 spec fn is_from_stranger(hop: Hop, marks: [Mark]) -> Bool {
+  if hop.sightings.any(seen => is_stranger(seen.address, seen.lookup, marks)) { return true }
   sender = hop.sender else return false
-  address = sender.address else return false
-  if sender.lookup is some(name) and is_marked(name, marks) { return false }
-  address.scope() == :public and not is_marked(:address(address), marks)
+  sender.address is some(address) and is_stranger(address, sender.lookup, marks)
+}
+
+// A stranger has an outside address, and neither that nor the name it was looked up as is marked.
+spec fn is_stranger(address: Addr, lookup: Host?, marks: [Mark]) -> Bool {
+  if lookup is some(name) and is_marked(name, marks) { return false }
+  if address.scope() is :loopback | :private | :link_local { return false }
+  not is_marked(:address(address), marks)
 }

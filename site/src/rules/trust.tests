@@ -1,9 +1,10 @@
-import ./fixtures { hops_from }
+import ./fixtures { from_clauses, hops_from, hostile_greeting }
 import ./marks { read_mark }
 
 const theirs = "from pc ([10.1.1.1]) by out.theirs.example"
 const gateway = "from out.theirs.example (out.theirs.example [192.0.2.1]) by mx.ours.example"
 const mailbox = "from mx.ours.example (10.0.0.2) by box.ours.example (10.0.0.3)"
+const forged = "from boss ([10.0.0.9]) by box.ours.example"
 
 fn border(journey: List<Text>, typed: List<Text>) -> Int {
   find_border(hops_from(journey), typed.filter_map(text => read_mark(text)))
@@ -22,7 +23,6 @@ test "trust begins where the message reached a marked server" {
 }
 
 test "a forged line with our name is unverified, even right under our own" {
-  forged = "from boss ([10.0.0.9]) by box.ours.example"
   greeted = "from box.ours.example (unknown [192.0.2.66]) by mx.ours.example"
   expect border([forged, theirs, gateway, mailbox], ["ours.example"]) == 2
   expect border([forged, greeted, mailbox], ["ours.example"]) == 1
@@ -49,4 +49,47 @@ test "a message that left and came back is verified only from its return" {
   left = "from pc ([10.0.0.9]) by mx.ours.example"
   list = "from mx.ours.example (mx.ours.example [198.51.100.2]) by out.theirs.example"
   expect border([left, list, gateway, mailbox], ["ours.example"]) == 2
+}
+
+test "a stranger's address breaks the chain, however it's written" {
+  from = each(
+    "from box.ours.example (unknown[93.184.216.66])",
+    "from box.ours.example(mailfrom:a@b.example ip:93.184.216.66)",
+    "from box.ours.example(mailfrom:a@box.ours.example ip:93.184.216.66)",
+    "from box.ours.example a b (unknown [93.184.216.66])",
+    "from localhost;x (93.184.216.66)",
+    "from localhost by box.ours.example (unknown [93.184.216.66])",
+    "from a ([10.0.0.1]) b (unknown [93.184.216.66])",
+    "from a (box.ours.example [93.184.216.66]) b (unknown [93.184.216.66])",
+    "from box.ours.example (HELO a) (93.184.216.66)",
+    "(from 93.184.216.66)",
+  )
+  lines = [forged, "{from} by mx.ours.example"].map(line => "{line}; 5 Jan 2027 10:00 +0000")
+  expect border(lines, ["ours.example"]) == 1
+}
+
+test "a greeting doesn't vouch beside an address that can't be read" {
+  greeting = each("localhost", "box.ours.example")
+  note = each("(unknown [93.184.x.x])", "(093.184.216.066)", "(HELO a) (redacted)")
+  expect border([forged, "from {greeting} {note} by mx.ours.example"], ["ours.example"]) == 1
+}
+
+test "a receiver's own public address and version don't break the chain" {
+  exchange = "from mx (10.0.0.2) by box (198.51.100.3) with Microsoft SMTP Server id 14.3.123.3"
+  expect border([theirs, gateway, exchange], ["ours.example"]) == 1
+}
+
+test "no greeting gets a stranger's line verified, in any server's style" (picks: List<u8>) {
+  for address in ["93.184.216.66", "2606:2800:220::66"] {
+    for clause in from_clauses(hostile_greeting(picks), address) {
+      line = "{clause} by mx.ours.example (10.0.0.2); 5 Jan 2027 10:00 +0000"
+      expect 1 <= border([forged, line, mailbox], ["ours.example"]) <= 2
+    }
+  }
+}
+
+test "a private or marked address vouches, in any server's style" {
+  for clause in from_clauses("mx.ours.example", each("10.0.0.2", "198.51.100.2", "fd00::2")) {
+    expect border([gateway, "{clause} by box"], ["ours.example", "198.51.100.0/24"]) == 0
+  }
 }

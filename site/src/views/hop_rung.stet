@@ -4,8 +4,9 @@ import ../desk
 import ../my_servers
 import ../rules/hop { Hop }
 import ../rules/marks { is_signed }
+import ../rules/remarks { explain_break }
 import ../rules/stamp { Reading }
-import ../rules/trust { last_break }
+import ../rules/trust { last_break, outside_address }
 import ../rules/wording { clock, day, zone_label }
 import ../shown_zone
 import ./evidence { Evidence }
@@ -55,12 +56,12 @@ pub view HopRung(index: Int, hop: Hop) {
 view Lookalike() {
   index = last_break(desk.journey.hops, my_servers.marks) else return
   later = desk.journey.hops[index]
+  outside = outside_address(later, my_servers.marks)
 
   <p class="note lookalike">
     <strong>"It has your name, but it may be forged"</strong>
-    "Afterward, hop {index + 1} got the message from {later.source()}, "
-    "which isn't marked as yours and could have written this line. "
-    if later.sender?.address is some(address) {
+    "{explain_break(index, later, outside)} "
+    if outside is some(address) {
       <button class="link" on.click={my_servers.add("{address}")}>
         "I know that {address} is mine"
       </button>

@@ -83,3 +83,18 @@ test "the message's own servers are suggested as she types" {
   tab.click(css("[role=option]"))
   expect tab.texts(css(".border + .hop .node")) == ["4"]
 }
+
+test "a greeting that imitates a private address is seen through" {
+  tab = open_tab("/")
+  tab.paste(
+    "Paste raw headers",
+    """
+      Received: from a ([10.0.0.1]) b (unknown [93.184.216.66]) by mx.ours.example
+      Received: from boss ([10.0.0.9]) by box.ours.example
+      """,
+  )
+  tab.click("Mark ours.example as mine")
+  expect tab.texts(css(".hop.unverified .node")) == ["1"]
+  expect tab.has_text(css(".lookalike"), "hop 2 may have got the message from 93.184.216.66.")
+  expect tab.texts(css(".lookalike button")) == ["I know that 93.184.216.66 is mine"]
+}

@@ -1,0 +1,84 @@
+// Finds every address in a Received line that could be the sender's. The sender's greeting is
+// copied into the line, and can imitate any clause or comment, so this doesn't rely on telling
+// those apart.
+import addr { Addr }
+import ./host { Host, read_host }
+
+const word_bytes = ascii_set_where(c => c is 'a'..='z' | '0'..='9' | '.' | ':' | '-' | '_')
+const name_bytes = ascii_set_where(c => c is 'a'..='z' | '0'..='9' | '.' | '@' | '-' | '_')
+const port_bytes = ascii_set(":0123456789")
+
+// `lookup` is the name that the receiver found for the address in the DNS.
+pub data Sighting { address: Addr, lookup: Host? }
+
+type Word { start: Size, end: Size }
+
+pub fn find_sightings(value: Str) -> List<Sighting> {
+  line = value.lower_ascii()
+  words = split_words(line)
+  before_by = sightings_among(line, words[..last_by(line, words)])
+
+  // The rest is the receiver's account of itself, with its own address, or a version like 14.3.1.2.
+  if line.starts_with("from") and not before_by.is_empty() { return before_by }
+  sightings_among(line, words)
+}
+
+// Says whether the line has nothing between "from" and "by" but one name. Anything more might be an
+// address that can't be read.
+pub fn has_only_greeting(value: Str) -> Bool {
+  line = value.lower_ascii()
+  last_by(line, split_words(line)) == 2 and line.words().list() is ["from", _, "by", ..]
+}
+
+// A greeting can include "by", but the receiver's own comes after it.
+fn last_by(line: [u8], words: [Word]) -> Size {
+  words.find_last_where(word => line[word.start..word.end] == "by") else words.size
+}
+
+fn sightings_among(line: Str, words: [Word]) -> List<Sighting> {
+  words.filter_map(word => sighting_at(line, word))
+}
+
+fn sighting_at(line: Str, word: Word) -> Sighting? {
+  address = try address_in(line.bytes[word.start..word.end])
+  lookup = lookup_beside(line[..word.start], line[word.end..])
+  Sighting { address: address.unmapped(), lookup }
+}
+
+// An address may have a label or a port, as in ip:192.0.2.1:25.
+fn address_in(word: [u8]) -> Addr? {
+  if addr.parse(word) is some(address) { return address }
+  bare = word.strip_suffix(".") else word
+  before_port(bare) else try before_port(try bare.cut(':').1)
+}
+
+fn before_port(text: [u8]) -> Addr? { addr.parse(text) else try addr.parse(text.cut_last(':').0) }
+
+// A name counts only where no greeting could have put it: in Postfix's "(lookup [address])", or
+// Exim's "from lookup ([address] helo=". qmail's "lookup (HELO greeting)" could all be a greeting.
+fn lookup_beside(before: Str, after: Str) -> Host? {
+  lead = try before.strip_suffix("[")
+  tail = (try after.strip_prefix("]")).trim_start_chars(port_bytes)
+  if tail.starts_with(")") { return lone_name(try lead.cut_last('(').1) }
+  if not tail.starts_with(" helo=") { return none }
+  lone_name(try (try lead.strip_prefix("from ")).strip_suffix("("))
+}
+
+// Sendmail puts the sender's login before the name, as in root@mx.example.
+fn lone_name(text: Str) -> Host? {
+  name = text.trim()
+  if name.bytes.skip(0, name_bytes) < name.size { return none }
+  host = try read_host(name.cut_last('@').1 else name)
+  if host is :name(_) { host } else { none }
+}
+
+fn split_words(line: [u8]) -> List<Word> {
+  var words = List<Word>()
+  for start, byte in line {
+    if word_bytes.has(byte) and (start == 0 or not word_bytes.has(line[start - 1])) {
+      words.push(Word { start, end: line.skip(start, word_bytes) })
+    }
+  }
+
+  words
+}
