@@ -25,9 +25,7 @@ pub fn Clauses.words(self, keyword: Str) -> List<Text> {
 
 // The time follows the last semicolon, though a few servers leave that out.
 fn find_time(value: Str, tokens: [Token]) -> Int? {
-  if tokens.find_last_where(token => not token.is_comment and token.text == ";") is some(found) {
-    return found
-  }
+  if tokens.find_last_where(token => token.is_word(";")) is some(found) { return found }
 
   for i in max(0, tokens.size - most_words_in_time)..tokens.size {
     if read_time(value[tokens[i].start..]) is :readable(_) | :no_zone { return i }
@@ -38,11 +36,12 @@ fn find_time(value: Str, tokens: [Token]) -> Int? {
 
 fn group(tokens: [Token]) -> Map<Text, List<Token>> {
   var clauses = Map<Text, List<Token>>(), keyword = ""
-  for token in tokens {
+  from_end = find_receivers_by(tokens) else 0
+  for i, token in tokens {
     word = token.text.lower_ascii()
 
-    // The sender chooses the word after "from", and may have chosen "by".
-    is_greeting = keyword == "from" and clauses.get("from")?.size == 0
+    // The sender chooses the words after "from", and may have chosen "by".
+    is_greeting = keyword == "from" and (clauses.get("from")?.size == 0 or i < from_end)
     if keywords.has(word) and not (token.is_comment or is_greeting or clauses.has(word)) {
       clauses[word] = []
       keyword = word
@@ -53,6 +52,18 @@ fn group(tokens: [Token]) -> Map<Text, List<Token>> {
 
   clauses
 }
+
+// The receiver's own "by" is the last that follows a note of the sender's address.
+fn find_receivers_by(tokens: [Token]) -> Int? {
+  for i in reverse 1..tokens.size {
+    follows_note = tokens[i - 1].is_comment or tokens[i - 1].text.ends_with("]")
+    if follows_note and tokens[i].is_word("by") { return i }
+  }
+
+  none
+}
+
+fn Token.is_word(self, word: Str) -> Bool { not @is_comment and @text.equals_no_case_ascii(word) }
 
 fn tokenize(value: Str) -> List<Token> {
   var tokens = List<Token>(), start: Size = 0

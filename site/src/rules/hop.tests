@@ -59,6 +59,14 @@ test "a sender's certificate or login can't supply its address or its lookup" {
   expect sender_in("found ([192.0.2.1] helo=said ident=a@192.0.2.9)") == "said found 192.0.2.1"
 }
 
+test "a greeting can't supply the server, the protocol, the id or the time" {
+  greeting = "a {each("", "(b)")} by fake with FAKE id 666{each("", "; 5 Jan 2027 01:00 +0000")}"
+  note = each("(unknown [192.0.2.1])", "[192.0.2.1]")
+  hop = hop_of("from {greeting} {note} by mx with SMTP id 7 for <a by b>; 5 Jan 2027 10:00 +0000")
+  expect (hop.label(), hop.protocol, hop.queue_id, hop.source()) == ("mx", "SMTP", "7", "192.0.2.1")
+  expect hop.time.instant() == 1_799_143_200
+}
+
 test "a line may lack its sender, its server, its semicolon or its time" {
   expect hop_of("by mx (Postfix, from userid 0); 5 Jan 2027 10:00 +0000").sender is none
   expect hop_of("(qmail 12 invoked by uid 89); 5 Jan 2027 10:00 -0000").server is none
