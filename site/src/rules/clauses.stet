@@ -3,12 +3,26 @@ import ./stamp { read_time }
 
 const keywords: List<Text> = ["from", "by", "via", "with", "id", "for"]
 const word_ends = ascii_set(" \t(;")
+const field_name_bytes = ascii_set_where(c => c is 'a'..='z' | '0'..='9' | '-' | '_')
 const most_words_in_time = 8
 
 // A token is a word, a semicolon, or what's inside a pair of parentheses.
 pub data Token { text: Text, is_comment: Bool, start: Size }
 
 pub data Clauses { by_keyword: Map<Text, List<Token>>, time: Text }
+
+// A paste that has lost its line breaks, or gained indents, runs the next fields into this one.
+// Returns what comes before them, since their clauses and times aren't this hop's.
+pub fn own_part(value: Str) -> Str {
+  line = value[..value.lower_ascii().bytes.find_bytes("received:") else value.size]
+  tokens = tokenize(line)
+  for i, token in tokens {
+    is_greeting = i > 0 and tokens[i - 1].is_word("from")
+    if token.is_field_name() and not is_greeting { return line[..token.start] }
+  }
+
+  line
+}
 
 pub fn split_clauses(value: Str) -> Clauses {
   tokens = tokenize(value)
@@ -64,6 +78,13 @@ fn find_receivers_by(tokens: [Token]) -> Int? {
 }
 
 fn Token.is_word(self, word: Str) -> Bool { not @is_comment and @text.equals_no_case_ascii(word) }
+
+fn Token.is_field_name(self) -> Bool {
+  word = @text.lower_ascii()
+  name = word.strip_suffix(":") else return false
+  if @is_comment or name.is_empty() or keywords.has(name) { return false }
+  name.bytes.skip(0, field_name_bytes) == name.size
+}
 
 fn tokenize(value: Str) -> List<Token> {
   var tokens = List<Token>(), start: Size = 0

@@ -10,7 +10,7 @@ pub data Field { name: Text, value: Text, first_line: Int, last_line: Int }
 
 pub data Headers {
   fields: List<Field>,
-  // These lines look like Received fields, but are in the body or inside another field.
+  // This has a line for each Received field that's in the body or inside another field.
   stray_lines: List<Int>,
 }
 
@@ -23,9 +23,7 @@ pub fn read_headers(pasted: Str) -> Headers {
 
   lines = filled_lines(pasted)
   fields = unfold(header_block(lines))
-  starts = Set.of(fields.map(field => field.first_line))
-  strays = lines.filter(line => line.is_received() and not starts.has(line.number))
-  Headers { fields, stray_lines: strays.map(line => line.number) }
+  Headers { fields, stray_lines: find_strays(lines, fields) }
 }
 
 // An attachment would make the page's field slow. A short paste is kept whole, so that a blank line
@@ -88,6 +86,25 @@ fn unfold(lines: [Line]) -> List<Field> {
   }
 
   fields
+}
+
+fn find_strays(lines: [Line], fields: [Field]) -> List<Int> {
+  starts = Set.of(fields.map(field => field.first_line))
+  var strays = List<Int>()
+  for line in lines {
+    if line.is_received() and not starts.has(line.number) { strays.push(line.number) }
+    strays.grow_by(line.count_received_inside(), line.number)
+  }
+
+  strays
+}
+
+// Counts the Received fields that begin partway along a line. X-Received is another field.
+fn Line.count_received_inside(self) -> Int {
+  @text.bytes.find_all_bytes("Received:").count(at => {
+    value = @text[at + "Received:".size..].trim_start()
+    at > 0 and @text[at - 1] != '-' and ["from ", "by ", "("].any(it => value.starts_with(it))
+  })
 }
 
 fn Line.as_field(self) -> Field? {

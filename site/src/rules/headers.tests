@@ -30,3 +30,10 @@ test "a Received line in the body or inside another field is reported, and not r
   expect fields_in(pasted) == ["1-1 received=by a", "2-3 subject=Hi Received: by b"]
   expect read_headers(pasted).stray_lines == [3, 5]
 }
+
+test "a Received field that begins partway along a line is reported" {
+  expect read_headers("Received: by c Received: from a by bReceived: (qmail)").stray_lines == [1, 1]
+  expect read_headers("Received: by b\nTo: me Received: by a").stray_lines == [2]
+  harmless = each("X-Received: by x", "DKIM-Signature: h=Received:from:to", "Subject: Received: 3")
+  expect read_headers("Received: by a\n{harmless}").stray_lines.is_empty()
+}

@@ -1,6 +1,6 @@
 // A hop is one server's receipt of the message, as its Received field tells it.
 import addr { Addr }
-import ./clauses { split_clauses }
+import ./clauses { own_part, split_clauses }
 import ./headers { Field }
 import ./host { Host, read_address, read_host }
 import ./sender { Sender, read_sender }
@@ -11,6 +11,8 @@ const angle_brackets = ascii_set("<>")
 
 pub data Hop {
   field: Field,
+  // Another field has run into this one, and only what comes before it was read.
+  is_run_on: Bool,
   server: Host?,
   server_address: Addr?,
   // There's no sender when one program passes the message to another on the same machine.
@@ -37,15 +39,16 @@ pub fn read_hops(fields: [Field]) -> List<Hop> {
 fn read_hop(field: Field) -> Hop {
   claim result.field == field
 
-  clauses = split_clauses(field.value)
+  own = own_part(field.value)
+  clauses = split_clauses(own)
   has_sender = clauses.by_keyword.has("from")
-  sightings = find_sightings(field.value)
   Hop {
     field,
+    is_run_on: own.size < field.value.size,
     server: read_host(clauses.words("by").first() else ""),
     server_address: clauses.tokens("by").filter_map(token => read_address(token.text)).first(),
     sender: if has_sender { read_sender(clauses.tokens("from")) } else { none },
-    sightings,
+    sightings: find_sightings(field.value),
     has_only_greeting: has_only_greeting(field.value),
     protocol: clauses.words("with").join(" "),
     queue_id: clauses.words("id").first() else "",

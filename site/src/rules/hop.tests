@@ -79,6 +79,25 @@ test "a line may lack its sender, its server, its semicolon or its time" {
   expect hop_of(untidy).time.instant() == 1_799_143_200
 }
 
+test "a hop takes nothing from a field that has run into its own" {
+  next = each(
+    " Received: from a (192.0.2.1) by b; 5 Jan 2027 01:00 +0000",
+    "RECEIVED:from a by b; 5 Jan 2027 01:00 +0000",
+    " X-Received: from a by b; 5 Jan 2027 01:00 +0000",
+    " Date: 5 Jan 2027 01:00 +0000",
+    " Subject: from me; 5 Jan 2027 01:00 +0000",
+  )
+  hop = hop_of("by c; 5 Jan 2027 10:00 +0000{next}")
+  expect hop.is_run_on and hop.label() == "c" and hop.sender is none
+  expect hop.time.instant() == 1_799_143_200
+  expect hop_of("by c{next}").time == :missing
+}
+
+test "a colon in a greeting, a comment or a clause doesn't begin a field" {
+  hop = hop_of("from a: (Authenticated sender: me) by mx:25 id: 7; 5 Jan 2027 10:00 +0000")
+  expect not hop.is_run_on and hop.time.instant() == 1_799_143_200
+}
+
 test "hops follow the pasted lines from the bottom up, whatever their times" (hours: List<u8>) {
   var pasted = ""
   for i, hour in hours {

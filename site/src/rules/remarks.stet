@@ -5,6 +5,9 @@ import ./hop { Hop }
 import ./waits { Kind, Wait, senders_date }
 import ./wording { length }
 
+pub const run_on_remark = "Only the start of it was read, and it can't be verified. "
+  + "Each field should begin a line, with no indent."
+
 pub table title(kind: Kind) -> Str {
   :prompt       => "Prompt"
   :delay        => "Delay"
@@ -63,6 +66,10 @@ fn account_of(hop: Hop) -> Text {
 // Says why the hop at `index` doesn't vouch for an earlier line.
 pub fn explain_break(index: Int, hop: Hop, outside: Addr?) -> Text {
   start = "Afterward, hop {index + 1}"
+  if hop.is_run_on {
+    return "{start} has a line that can't all be read, so it can't vouch for this."
+  }
+
   address = outside
     else return "{start} got the message from {hop.source()}, which could have written this line."
   source = if hop.sender?.address == address {

@@ -12,11 +12,11 @@ pub fn find_border(hops: [Hop], marks: [Mark]) -> Size {
   // The border is the earliest marked server that an unbroken chain leads back to.
   claim result <= hops.size
   claim if result < hops.size {
-    is_signed(hops[result], marks) and is_reached(hops, result, marks)
+    can_be_border(hops[result], marks) and is_reached(hops, result, marks)
   }
 
   claim every i in 0..result {
-    not (is_signed(hops[i], marks) and is_reached(hops, i, marks))
+    not (can_be_border(hops[i], marks) and is_reached(hops, i, marks))
   }
 
   // Nothing that a stranger handed over is verified, whatever it says.
@@ -24,15 +24,20 @@ pub fn find_border(hops: [Hop], marks: [Mark]) -> Size {
     if is_from_stranger(hop, marks) { result >= i }
   }
 
+  claim every i in result..hops.size { not hops[i].is_run_on }
   claim if marks.is_empty() { result == hops.size }
 
   start = last_break(hops, marks) else 0
   for i in start..hops.size {
-    if is_signed(hops[i], marks) { return i }
+    if can_be_border(hops[i], marks) { return i }
   }
 
   hops.size
 }
+
+// A greeting can imitate the end of one field and the start of another, so the name and the time
+// in a line that runs on may be the sender's.
+fn can_be_border(hop: Hop, marks: [Mark]) -> Bool { is_signed(hop, marks) and not hop.is_run_on }
 
 // Returns the last hop that doesn't vouch for the one before it.
 pub fn last_break(hops: [Hop], marks: [Mark]) -> Size? {
@@ -41,7 +46,7 @@ pub fn last_break(hops: [Hop], marks: [Mark]) -> Size? {
 
 // Says whether a hop got the message from its own machine, its own network or a marked server.
 fn vouches(hop: Hop, marks: [Mark]) -> Bool {
-  if outside_address(hop, marks) is not none { return false }
+  if hop.is_run_on or outside_address(hop, marks) is not none { return false }
   sender = hop.sender else return true
   if sender.address is not none { return true }
 

@@ -93,3 +93,8 @@ test "a private or marked address vouches, in any server's style" {
     expect border([gateway, "{clause} by box"], ["ours.example", "198.51.100.0/24"]) == 0
   }
 }
+
+test "a line that runs into another field isn't verified, and nor is any before it" {
+  run_on = "from localhost by box.ours.example; 5 Jan 2027 01:00 +0000 Received: by mx"
+  expect border([gateway, run_on, mailbox], ["ours.example"]) == 2
+}

@@ -29,7 +29,7 @@ pub view Inbox() {
       count = desk.journey.stray_lines.size
       <p class="alert warning" role="alert">
         "{count.with_noun("Received line was", "Received lines were")} left out, starting at line {line}. "
-        "Headers end at a blank line, and an indented line belongs to the one above it."
+        "Headers end at a blank line, and each field has to begin a line, with no indent."
       </p>
     }
   </section>
