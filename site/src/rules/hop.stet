@@ -1,7 +1,7 @@
 // A hop is one server's receipt of the message, as its Received field tells it.
 import addr { Addr }
 import ./clauses { own_part, split_clauses }
-import ./headers { Field }
+import ./headers { Field, Headers }
 import ./host { Host, read_address, read_host }
 import ./sender { Sender, read_sender }
 import ./sightings { Sighting, find_sightings, has_only_greeting }
@@ -13,6 +13,8 @@ pub data Hop {
   field: Field,
   // Another field has run into this one, and only what comes before it was read.
   is_run_on: Bool,
+  // A Received line was left out between this hop's and that of the hop before it.
+  follows_stray: Bool = false,
   server: Host?,
   server_address: Addr?,
   // There's no sender when one program passes the message to another on the same machine.
@@ -28,12 +30,13 @@ pub data Hop {
 }
 
 // Each server adds its field at the top, so the journey is the Received fields from the bottom up.
-pub fn read_hops(fields: [Field]) -> List<Hop> {
-  spec received = fields.filter(field => field.is_received())
+pub fn read_hops(headers: Headers) -> List<Hop> {
+  spec received = headers.fields.filter(field => field.is_received())
   claim result.size == received.size
   claim every i, hop in result { hop.field == received[received.size - 1 - i] }
 
-  fields.filter(field => field.is_received()).reversed().map(read_hop)
+  fields = headers.fields.filter(field => field.is_received()).reversed()
+  fields.map(field => Hop { ..read_hop(field), follows_stray: headers.has_stray_below(field) })
 }
 
 fn read_hop(field: Field) -> Hop {

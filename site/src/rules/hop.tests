@@ -104,12 +104,12 @@ test "hops follow the pasted lines from the bottom up, whatever their times" (ho
     pasted = "Received: by s{i};\n 5 Jan 2027 {hour % 30}:00 +0000\nX-Received: by x\n{pasted}"
   }
 
-  hops = read_hops(read_headers(pasted).fields)
+  hops = read_hops(read_headers(pasted))
   expect hops.map(hop => hop.label()) == List.filled_by(hours.size, i => "s{i}")
 }
 
 test "no jumble of a header's pieces causes a panic" (picks: List<u8>) {
   pieces = ["from", "by", " ", " ", "(", ")", ";", "[", "]", "é", "helo=", "::1", "@", ".", "\n"]
   value = picks.map(pick => pieces[Int(pick) % pieces.size]).join("")
-  expect read_hops(read_headers("Received: {value}").fields).size == 1
+  expect read_hops(read_headers("Received: {value}")).size == 1
 }

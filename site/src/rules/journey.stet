@@ -26,7 +26,7 @@ pub fn read_journey(pasted: Str) -> Journey {
 
   headers = read_headers(pasted)
   origin = read_origin(headers.fields)
-  hops = read_hops(headers.fields)
+  hops = read_hops(headers)
   times = hops.map(hop => hop.time.instant())
   Journey {
     origin,

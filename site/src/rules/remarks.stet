@@ -65,11 +65,11 @@ fn account_of(hop: Hop) -> Text {
 
 // Says why the hop at `index` doesn't vouch for an earlier line.
 pub fn explain_break(index: Int, hop: Hop, outside: Addr?) -> Text {
-  start = "Afterward, hop {index + 1}"
-  if hop.is_run_on {
-    return "{start} has a line that can't all be read, so it can't vouch for this."
+  if hop.is_run_on or hop.follows_stray {
+    return "Hop {index + 1} can't vouch for it, since something between the two wasn't read."
   }
 
+  start = "Afterward, hop {index + 1}"
   address = outside
     else return "{start} got the message from {hop.source()}, which could have written this line."
   source = if hop.sender?.address == address {

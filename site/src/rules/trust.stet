@@ -24,7 +24,10 @@ pub fn find_border(hops: [Hop], marks: [Mark]) -> Size {
     if is_from_stranger(hop, marks) { result >= i }
   }
 
+  // Trust doesn't reach across what wasn't read.
   claim every i in result..hops.size { not hops[i].is_run_on }
+  claim every i in result + 1..hops.size { not hops[i].follows_stray }
+
   claim if marks.is_empty() { result == hops.size }
 
   start = last_break(hops, marks) else 0
@@ -46,7 +49,8 @@ pub fn last_break(hops: [Hop], marks: [Mark]) -> Size? {
 
 // Says whether a hop got the message from its own machine, its own network or a marked server.
 fn vouches(hop: Hop, marks: [Mark]) -> Bool {
-  if hop.is_run_on or outside_address(hop, marks) is not none { return false }
+  if hop.is_run_on or hop.follows_stray { return false }
+  if outside_address(hop, marks) is not none { return false }
   sender = hop.sender else return true
   if sender.address is not none { return true }
 

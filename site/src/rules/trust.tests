@@ -98,3 +98,9 @@ test "a line that runs into another field isn't verified, and nor is any before 
   run_on = "from localhost by box.ours.example; 5 Jan 2027 01:00 +0000 Received: by mx"
   expect border([gateway, run_on, mailbox], ["ours.example"]) == 2
 }
+
+test "trust doesn't reach across a Received line that was left out" {
+  hidden = "\nX-Spam: no{each("\n ", " ")}Received: {gateway}"
+  expect border([forged, mailbox + hidden, mailbox], ["ours.example"]) == 1
+  expect border([gateway + hidden, mailbox], ["ours.example"]) == 0
+}
