@@ -2,11 +2,10 @@
 import extra/code_view { CodeField }
 import ./my_servers
 import ./rules/journey { read_journey }
-import ./rules/trust { find_border }
 
 pub var pasted = ""
-pub live journey = read_journey(@pasted)
-pub live border = find_border(@journey.hops, my_servers.marks)
+pub live journey = read_journey(@pasted, my_servers.marks)
+pub live border = @journey.border
 
 pub fn load(headers: Str) {
   @pasted = headers

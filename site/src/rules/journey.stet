@@ -1,9 +1,11 @@
-// A journey is all that can be read from one paste, before any server is marked.
+// A journey is all that can be read from one paste, given the servers that are marked.
 import extra/mime
 import ./handoff { Handoff, compare }
 import ./headers { Field, read_headers }
 import ./hop { Hop, read_hops }
+import ./marks { Mark }
 import ./stamp { Instant, Reading, read_time }
+import ./trust { find_border }
 import ./waits { Wait, are_in_step, measure, overall, senders_date }
 
 // The sender wrote all of this. Its date isn't a hop's, so it's no part of the overall difference.
@@ -12,13 +14,15 @@ pub data Origin { subject: Text, from: Text, to: Text, written_time: Text, time:
 pub data Journey {
   origin: Origin,
   hops: List<Hop>,
+  // This is the first verified hop, or the number of hops if there's none.
+  border: Size,
   head_start: Wait?,
   waits: List<Wait>,
   overall: Int?,
   stray_lines: List<Int>,
 }
 
-pub fn read_journey(pasted: Str) -> Journey {
+pub fn read_journey(pasted: Str, marks: [Mark]) -> Journey {
   claim climbs_the_paste(result.hops)
   claim every wait in result.waits { is_between_hops(wait, result.hops) }
   claim adds_up(result.hops, result.waits)
@@ -27,12 +31,14 @@ pub fn read_journey(pasted: Str) -> Journey {
   headers = read_headers(pasted)
   origin = read_origin(headers.fields)
   hops = read_hops(headers)
+  border = find_border(hops, marks)
   times = hops.map(hop => hop.time.instant())
   Journey {
     origin,
     hops,
+    border,
     head_start: head_start(origin, times),
-    waits: measure(times, sent: origin.time.instant()),
+    waits: measure(times, border: border, sent: origin.time.instant()),
     overall: overall(times),
     stray_lines: headers.stray_lines,
   }

@@ -16,7 +16,9 @@ pub table title(kind: Kind) -> Str {
 }
 
 pub fn explain_wait(wait: Wait) -> Text {
-  [meaning(wait), zone_hint(wait), reach(wait)].filter_map(sentence => sentence).join(" ")
+  [meaning(wait), dispute(wait), zone_hint(wait), reach(wait)]
+    .filter_map(sentence => sentence)
+    .join(" ")
 }
 
 fn meaning(wait: Wait) -> Text? {
@@ -27,6 +29,12 @@ fn meaning(wait: Wait) -> Text? {
     :delay => "The message seems to have spent this long waiting to be passed on."
     :prompt => none
   }
+}
+
+pub fn dispute(wait: Wait) -> Text? {
+  if wait.kind() != :delay or wait.disputed == 0 { return none }
+  part = if wait.disputed == wait.real { "all" } else { length(wait.disputed) }
+  "An unverified time contradicts {part} of this delay, so check whether hop {wait.from + 1}'s clock is slow."
 }
 
 fn zone_hint(wait: Wait) -> Text? {

@@ -6,11 +6,11 @@ import ./verdict { judge }
 import ./waits { Wait }
 import ./wording { clock, day, length, signed_length }
 
-pub fn write_report(journey: Journey, border: Int) -> Text {
-  verdict = judge(journey, border)
+pub fn write_report(journey: Journey) -> Text {
+  verdict = judge(journey)
   var lines: List<Text> = [verdict.headline, verdict.detail, ""]
   lines.append(origin_lines(journey))
-  for index in 0..journey.hops.size { lines.append(hop_lines(journey, index, border)) }
+  for index in 0..journey.hops.size { lines.append(hop_lines(journey, index)) }
   if journey.overall is some(overall) { lines.push("\nOverall: {length(overall)}") }
   lines.join("\n")
 }
@@ -24,7 +24,7 @@ fn origin_lines(journey: Journey) -> List<Text> {
   lines
 }
 
-fn hop_lines(journey: Journey, index: Int, border: Int) -> List<Text> {
+fn hop_lines(journey: Journey, index: Int) -> List<Text> {
   hop = journey.hops[index]
   var lines = List<Text>()
   if journey.wait_before(index) is some(wait) { lines.push(wait_line(wait)) }
@@ -33,12 +33,12 @@ fn hop_lines(journey: Journey, index: Int, border: Int) -> List<Text> {
     lines.push("   Names don't match. {remark}")
   }
 
-  if index == border {
+  if index == journey.border {
     lines.push("--- Trust ends here. It came from {hop.source()}. ---")
   }
 
   id = if hop.queue_id.is_empty() { "" } else { ", id {hop.queue_id}" }
-  standing = if index < border { " [unverified]" } else { "" }
+  standing = if index < journey.border { " [unverified]" } else { "" }
   lines.push("{index + 1}. {hop.label()}, {in_utc(hop.time)}{id}{standing}")
   if hop.is_run_on {
     lines.push("   Another field runs into this line. {run_on_remark}")

@@ -1,5 +1,6 @@
 // Answers the help desk's question: where did the message wait, and whose fault was that?
 import ./journey { Journey }
+import ./remarks { dispute }
 import ./waits { Wait, least_delay, senders_date }
 import ./wording { length }
 
@@ -14,14 +15,16 @@ pub data Verdict { outcome: Outcome, headline: Text, detail: Text }
 
 pub data Tally { real_delay: Int, disagreements: Int, mismatches: Int }
 
-pub fn judge(journey: Journey, border: Int) -> Verdict {
+pub fn judge(journey: Journey) -> Verdict {
   delays = journey.every_wait().filter(is_delay)
   wait = delays.max_by(it => it.real) else return without_delay(journey)
   from = if wait.from == senders_date { "the sender" } else { journey.hops[wait.from].label() }
   Verdict {
     outcome: :delayed,
     headline: "It waited {real_length(wait)} between {from} and {journey.hops[wait.to].label()}.",
-    detail: blame(wait, border, journey.hops.size),
+    detail: [some(blame(wait, journey.border, journey.hops.size)), dispute(wait)]
+      .filter_map(it => it)
+      .join(" "),
   }
 }
 

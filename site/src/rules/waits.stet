@@ -12,8 +12,9 @@ const ordinary_drift = 300
 pub const senders_date = -1
 
 // A wait runs from one hop that has a time to the next. `real` is how many of its seconds no other
-// clock contradicts.
-pub data Wait { from: Int, to: Int, seconds: Int, real: Int }
+// clock contradicts. Between verified hops only verified clocks count, or a sender could hide a
+// delay there, and `disputed` is how many of the real seconds an unverified clock contradicts.
+pub data Wait { from: Int, to: Int, seconds: Int, real: Int, disputed: Int = 0 }
 
 pub type Kind = prompt | delay | doubtful | disagreement
 
@@ -27,7 +28,8 @@ pub fn Wait.kind(self) -> Kind {
 }
 
 // No wait starts at `sent`, the sender's own date, but it can show that the first clock is slow.
-pub fn measure(times: [Instant?], sent: Instant? = none) -> List<Wait> {
+// `border` is the first verified hop.
+pub fn measure(times: [Instant?], border: Size = 0, sent: Instant? = none) -> List<Wait> {
   claim every wait in result { is_measured(wait, times) }
   claim result.sum(wait => wait.seconds) == (overall(times) else 0)
   claim if are_readable(times) {
@@ -48,8 +50,15 @@ pub fn measure(times: [Instant?], sent: Instant? = none) -> List<Wait> {
 
     end = time else continue
     if previous is some((from, start)) {
-      real = uncontradicted(start, end, [sent] + times[..from], times[to + 1..])
-      waits.push(Wait { from, to, seconds: end - start, real })
+      later = times[to + 1..]
+      agreed = uncontradicted(start, end, [sent] + times[..from], later)
+      real = if from < border {
+        agreed
+      } else {
+        uncontradicted(start, end, times[border..from], later)
+      }
+
+      waits.push(Wait { from, to, seconds: end - start, real, disputed: real - agreed })
     }
 
     previous = (to, end)

@@ -25,7 +25,14 @@ test "a fast clock isn't a delay, even if it stamps twice" {
 test "a slow clock isn't a delay" { expect kinds([3600, 2, 3605]) == [:disagreement, :doubtful] }
 
 test "the sender's date shows up a slow first clock" {
-  expect measure([2, 3605], sent: 3600) == [Wait { from: 0, to: 1, seconds: 3603, real: 5 }]
+  expect measure([2, 3605], border: each(1, 2), sent: 3600)
+    == [Wait { from: 0, to: 1, seconds: 3603, real: 5 }]
+}
+
+test "an unverified time can dispute a wait between verified hops, but can't shorten it" {
+  verified = Wait { from: 1, to: 2, seconds: 3603, real: 3603, disputed: 3598 }
+  expect measure([none, 2, 3605], border: 1, sent: 3600) == [verified]
+  expect measure([3600, 2, 3605], border: 1).last() == verified
 }
 
 test "a delay beside a wrong clock keeps the part that all clocks allow" {

@@ -9,7 +9,7 @@ import ../rules/verdict { judge, tally }
 import ../rules/wording { length }
 
 pub view Summary() {
-  live verdict = judge(desk.journey, desk.border)
+  live verdict = judge(desk.journey)
   live has_lookalike = desk.journey.hops[..desk.border].any(hop => is_signed(hop, my_servers.marks))
 
   <section class="panel summary outcome-{@verdict.outcome.name}">
@@ -35,7 +35,7 @@ pub view Summary() {
 action copy_report() {
   skip if running
 
-  if await Clipboard.write(write_report(desk.journey, desk.border)) {
+  if await Clipboard.write(write_report(desk.journey)) {
     toasts.show("The report is ready to paste into a ticket.", kind: :success)
   } else {
     toasts.show("This browser wouldn't copy the report.", kind: :error)

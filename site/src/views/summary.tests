@@ -56,3 +56,20 @@ test "the copied report has the verdict, each hop and the border" {
     Overall: 11s
     """
 }
+
+test "once its hops are verified, a delay that the sender's date had canceled is found" {
+  tab = open_tab("/")
+  tab.paste(
+    "Paste raw headers",
+    """
+      Received: by b; 5 Jan 2027 01:58 +0000
+      Received: by a; 5 Jan 2027 01:00 +0000
+      Date: 5 Jan 2027 02:00 +0000
+      """,
+  )
+  expect tab.texts(css("#verdict")) == ["The clocks disagree, so no delay is certain."]
+  tab.click("Hop 1 is mine")
+  expect tab.texts(css("#verdict")) == ["It waited 58m between a and b."]
+  expect tab.texts(css(".summary dd")) == ["58m", "58m", "1", "0", "2 of 2"]
+  expect tab.has_text(css(".gap.kind-delay"), "An unverified time contradicts all of this delay")
+}
