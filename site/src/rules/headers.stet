@@ -131,7 +131,7 @@ spec fn lines_are_in_order(lines: [Line]) -> Bool {
   }
 }
 
-spec fn fields_are_in_order(fields: [Field]) -> Bool {
+pub spec fn fields_are_in_order(fields: [Field]) -> Bool {
   every later in 0..fields.size {
     every i in 0..later { fields[i].first_line < fields[later].first_line }
   }

@@ -1,7 +1,7 @@
 // A hop is one server's receipt of the message, as its Received field tells it.
 import addr { Addr }
 import ./clauses { own_part, split_clauses }
-import ./headers { Field, Headers }
+import ./headers { Field, Headers, fields_are_in_order }
 import ./host { Host, read_address, read_host }
 import ./sender { Sender, read_sender }
 import ./sightings { Sighting, find_sightings, has_only_greeting }
@@ -34,6 +34,7 @@ pub fn read_hops(headers: Headers) -> List<Hop> {
   spec received = headers.fields.filter(field => field.is_received())
   claim result.size == received.size
   claim every i, hop in result { hop.field == received[received.size - 1 - i] }
+  claim if fields_are_in_order(headers.fields) { climbs_the_paste(result) }
 
   fields = headers.fields.filter(field => field.is_received()).reversed()
   fields.map(field => Hop { ..read_hop(field), follows_stray: headers.has_stray_below(field) })
@@ -77,4 +78,9 @@ pub fn Hop.source(self) -> Text {
     (_, none, some(name)) => "a machine calling itself {name.label()}"
     (_, none, none) => "an unnamed machine"
   }
+}
+
+// Each hop was pasted above the one before it, so no time stamp can have changed their order.
+pub spec fn climbs_the_paste(hops: [Hop]) -> Bool {
+  every i in 1..hops.size { hops[i].field.first_line < hops[i - 1].field.first_line }
 }

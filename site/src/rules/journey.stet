@@ -2,11 +2,11 @@
 import extra/mime
 import ./handoff { Handoff, compare }
 import ./headers { Field, read_headers }
-import ./hop { Hop, read_hops }
+import ./hop { Hop, climbs_the_paste, read_hops }
 import ./marks { Mark }
-import ./stamp { Instant, Reading, read_time }
+import ./stamp { Reading, read_time }
 import ./trust { find_border }
-import ./waits { Wait, are_in_step, measure, overall, senders_date }
+import ./waits { Wait, are_in_step, head_start, measure, overall, senders_date }
 
 // The sender wrote all of this. Its date isn't a hop's, so it's no part of the overall difference.
 pub data Origin { subject: Text, from: Text, to: Text, written_time: Text, time: Reading }
@@ -23,37 +23,54 @@ pub data Journey {
 }
 
 pub fn read_journey(pasted: Str, marks: [Mark]) -> Journey {
+  spec fields = read_headers(pasted).fields
+  spec received = fields.filter(field => field.name == "received")
+  claim result.hops.size == received.size
+  claim every i, hop in result.hops { hop.field == received[received.size - 1 - i] }
   claim climbs_the_paste(result.hops)
+
   claim every wait in result.waits { is_between_hops(wait, result.hops) }
+  claim result.waits.size == max(0, result.hops.count(hop => hop.time is :readable(_)) - 1)
+  claim every i in 1..result.waits.size { result.waits[i].from == result.waits[i - 1].to }
   claim adds_up(result.hops, result.waits)
   claim result.waits.sum(wait => wait.seconds) == (result.overall else 0)
+  claim (result.overall is none) == result.waits.is_empty()
+  claim is_head_start(result.head_start, result.origin.time, result.hops)
 
   headers = read_headers(pasted)
   origin = read_origin(headers.fields)
   hops = read_hops(headers)
   border = find_border(hops, marks)
   times = hops.map(hop => hop.time.instant())
+  proof same_count(hops)
   Journey {
     origin,
     hops,
     border,
-    head_start: head_start(origin, times),
+    head_start: head_start(origin.time.instant(), times),
     waits: measure(times, border: border, sent: origin.time.instant()),
     overall: overall(times),
     stray_lines: headers.stray_lines,
   }
 }
 
-// Each hop was pasted above the one before it, so no time stamp can have changed their order.
-spec fn climbs_the_paste(hops: [Hop]) -> Bool {
-  every i in 1..hops.size { hops[i].field.first_line < hops[i - 1].field.first_line }
-}
-
 spec fn is_between_hops(wait: Wait, hops: [Hop]) -> Bool {
   if not (0 <= wait.from < wait.to < hops.size) { return false }
   :readable(start) = hops[wait.from].time else return false
   :readable(end) = hops[wait.to].time else return false
-  wait.seconds == end.instant - start.instant
+  wait.seconds == end.instant - start.instant and 0 <= wait.real <= max(0, wait.seconds)
+}
+
+// There's a wait from the sender's date to the first hop that has a time, just when there are both.
+spec fn is_head_start(found: Wait?, date: Reading, hops: [Hop]) -> Bool {
+  :readable(start) = date else return found is none
+  first = hops.find_where(hop => hop.time is :readable(_)) else return found is none
+  :readable(end) = hops[first].time else return false
+  found is some(wait)
+    and wait.from == senders_date
+    and wait.to == first
+    and wait.seconds == end.instant - start.instant
+    and 0 <= wait.real <= max(0, wait.seconds)
 }
 
 // When every hop has a readable time, there's a wait from each to the next, and the signed waits
@@ -65,6 +82,13 @@ spec fn adds_up(hops: [Hop], waits: [Wait]) -> Bool {
   waits.size == hops.size - 1
     and are_in_step(waits)
     and waits.sum(wait => wait.seconds) == last.instant - first.instant
+}
+
+proof fn same_count(hops: [Hop]) {
+  claim hops.map(hop => hop.time.instant()).count(time => time is not none)
+    == hops.count(hop => hop.time is :readable(_))
+
+  if hops.size > 0 { same_count(hops[..hops.size - 1]) }
 }
 
 fn read_origin(fields: [Field]) -> Origin {
@@ -81,12 +105,6 @@ fn read_origin(fields: [Field]) -> Origin {
 fn text_of(fields: [Field], name: Str) -> Text {
   field = fields.first_where(it => it.name == name) else return ""
   mime.decode_header_text(field.value).words().list().join(" ")
-}
-
-// Returns the wait from the sender's date to the first hop that has a time.
-fn head_start(origin: Origin, times: [Instant?]) -> Wait? {
-  wait = try measure([origin.time.instant()] + times).first_where(it => it.from == 0)
-  Wait { ..wait, from: senders_date, to: wait.to - 1 }
 }
 
 pub fn Journey.every_wait(self) -> List<Wait> { [@head_start].filter_map(wait => wait) + @waits }

@@ -32,6 +32,12 @@ pub fn Wait.kind(self) -> Kind {
 pub fn measure(times: [Instant?], border: Size = 0, sent: Instant? = none) -> List<Wait> {
   claim every wait in result { is_measured(wait, times) }
   claim result.sum(wait => wait.seconds) == (overall(times) else 0)
+  claim (overall(times) is none) == result.is_empty()
+
+  // The waits run end to end from the first time, and miss none.
+  claim result.size == max(0, times.count(time => time is not none) - 1)
+  claim if result.first() is some(wait) { wait.from == times.find_where(time => time is not none) }
+  claim every i in 1..result.size { result[i].from == result[i - 1].to }
   claim if are_readable(times) {
     result.size == max(0, times.size - 1) and are_in_step(result)
   }
@@ -44,6 +50,12 @@ pub fn measure(times: [Instant?], border: Size = 0, sent: Instant? = none) -> Li
       times[from] == start and waits.sum(wait => wait.seconds) == start - first_time(times)
     } else {
       waits.is_empty()
+    }
+
+    invariant waits.size == max(0, times[..to].count(it => it is not none) - 1)
+    invariant if waits.last() is some(last) { previous?.0 == last.to }
+    invariant if previous is some((from, _)) {
+      (waits.first()?.from else from) == times.find_where(it => it is not none)
     }
 
     invariant if are_readable(times) { waits.size == max(0, to - 1) and are_in_step(waits) }
@@ -65,6 +77,15 @@ pub fn measure(times: [Instant?], border: Size = 0, sent: Instant? = none) -> Li
   }
 
   waits
+}
+
+// Returns the wait from the sender's date to the first hop that has a time.
+pub fn head_start(sent: Instant?, times: [Instant?]) -> Wait? {
+  start = try sent
+  to = try times.find_where(time => time is not none)
+  end = try times[to]
+  real = uncontradicted(start, end, [], times[to + 1..])
+  Wait { from: senders_date, to, seconds: end - start, real }
 }
 
 // Returns the last readable time minus the first, or none if there aren't two.
@@ -121,6 +142,7 @@ spec fn is_measured(wait: Wait, times: [Instant?]) -> Bool {
     and times[wait.to] is some(end)
     and wait.seconds == end - start
     and 0 <= wait.real <= max(0, wait.seconds)
+    and every between in wait.from + 1..wait.to { times[between] is none }
 }
 
 // When every hop has a readable time, the signed waits add up to the last time minus the first.
