@@ -4,7 +4,7 @@ import ./clauses { own_part, split_clauses }
 import ./headers { Field, Headers, fields_are_in_order }
 import ./host { Host, read_address, read_host }
 import ./sender { Sender, read_sender }
-import ./sightings { Sighting, find_sightings, has_only_greeting }
+import ./sightings { Sighting, find_sightings, has_only_greeting, misses_no_address }
 import ./stamp { Reading, read_time }
 
 const angle_brackets = ascii_set("<>")
@@ -34,6 +34,10 @@ pub fn read_hops(headers: Headers) -> List<Hop> {
   spec received = headers.fields.filter(field => field.is_received())
   claim result.size == received.size
   claim every i, hop in result { hop.field == received[received.size - 1 - i] }
+  claim every hop in result {
+    misses_no_address(hop.field.value.lower_ascii(), hop.sightings)
+  }
+
   claim if fields_are_in_order(headers.fields) { climbs_the_paste(result) }
 
   fields = headers.fields.filter(field => field.is_received()).reversed()
@@ -42,6 +46,7 @@ pub fn read_hops(headers: Headers) -> List<Hop> {
 
 fn read_hop(field: Field) -> Hop {
   claim result.field == field
+  claim misses_no_address(field.value.lower_ascii(), result.sightings)
 
   own = own_part(field.value)
   clauses = split_clauses(own)

@@ -4,8 +4,9 @@ import ./handoff { Handoff, compare }
 import ./headers { Field, read_headers }
 import ./hop { Hop, climbs_the_paste, read_hops }
 import ./marks { Mark }
+import ./sightings { misses_no_address }
 import ./stamp { Reading, read_time }
-import ./trust { find_border }
+import ./trust { find_border, is_from_stranger }
 import ./waits { Wait, are_in_step, head_start, measure, overall, senders_date }
 
 // The sender wrote all of this. Its date isn't a hop's, so it's no part of the overall difference.
@@ -36,6 +37,15 @@ pub fn read_journey(pasted: Str, marks: [Mark]) -> Journey {
   claim result.waits.sum(wait => wait.seconds) == (result.overall else 0)
   claim (result.overall is none) == result.waits.is_empty()
   claim is_head_start(result.head_start, result.origin.time, result.hops)
+
+  claim result.border == find_border(result.hops, marks)
+  claim every hop in result.hops {
+    misses_no_address(hop.field.value.lower_ascii(), hop.sightings)
+  }
+
+  claim every i, hop in result.hops {
+    if is_from_stranger(hop, marks) { result.border >= i }
+  }
 
   headers = read_headers(pasted)
   origin = read_origin(headers.fields)

@@ -14,6 +14,8 @@ pub data Sighting { address: Addr, lookup: Host? }
 type Word { start: Size, end: Size }
 
 pub fn find_sightings(value: Str) -> List<Sighting> {
+  claim misses_no_address(value.lower_ascii(), result)
+
   line = value.lower_ascii()
   words = split_words(line)
   before_by = sightings_among(line, words[..last_by(line, words)])
@@ -36,6 +38,8 @@ fn last_by(line: [u8], words: [Word]) -> Size {
 }
 
 fn sightings_among(line: Str, words: [Word]) -> List<Sighting> {
+  claim every word in words { is_sighted(line.bytes[word.start..word.end], result) }
+
   words.filter_map(word => sighting_at(line, word))
 }
 
@@ -47,6 +51,8 @@ fn sighting_at(line: Str, word: Word) -> Sighting? {
 
 // An address may have a label or a port, as in ip:192.0.2.1:25.
 fn address_in(word: [u8]) -> Addr? {
+  claim if addr.parse(word) is some(address) { result == address }
+
   if addr.parse(word) is some(address) { return address }
   bare = word.strip_suffix(".") else word
   before_port(bare) else try before_port(try bare.cut(':').1)
@@ -73,12 +79,58 @@ fn lone_name(text: Str) -> Host? {
 }
 
 fn split_words(line: [u8]) -> List<Word> {
+  claim every start in 0..line.size {
+    if starts_word(line, start) { result.any(word => word.start == start) }
+  }
+
+  claim every word in result {
+    word.start < line.size and word.end == line.skip(word.start, word_bytes)
+  }
+
+  claim every later in 0..result.size {
+    every i in 0..later { result[i].start < result[later].start }
+  }
+
   var words = List<Word>()
   for start, byte in line {
+    invariant every at in 0..start {
+      if starts_word(line, at) { words.any(word => word.start == at) }
+    }
+
+    invariant every word in words { word.start < start }
+
     if word_bytes.has(byte) and (start == 0 or not word_bytes.has(line[start - 1])) {
       words.push(Word { start, end: line.skip(start, word_bytes) })
     }
   }
 
   words
+}
+
+// Every address that stands anywhere before a "by" is found, whatever else the line has.
+pub spec fn misses_no_address(line: [u8], sightings: [Sighting]) -> Bool {
+  every by_start in 0..line.size {
+    every start in 0..by_start {
+      if starts_word(line, by_start)
+          and word_at(line, by_start) == "by"
+          and starts_word(line, start) {
+        is_sighted(word_at(line, start), sightings)
+      }
+    }
+  }
+}
+
+spec fn is_sighted(word: [u8], sightings: [Sighting]) -> Bool {
+  address = address_in(word) else return true
+  sightings.any(seen => seen.address == address.unmapped())
+}
+
+spec fn starts_word(line: [u8], at: Int) -> Bool {
+  0 <= at < line.size and word_bytes.has(line[at]) and (at == 0 or not word_bytes.has(line[at - 1]))
+}
+
+spec fn word_at(line: [u8], start: Int) -> [u8] {
+  require 0 <= start < line.size
+
+  line[start..line.skip(start, word_bytes)]
 }

@@ -78,7 +78,7 @@ spec fn is_reached(hops: [Hop], index: Int, marks: [Mark]) -> Bool {
 }
 
 // One stranger's address is enough, even if the line was read as naming another sender.
-spec fn is_from_stranger(hop: Hop, marks: [Mark]) -> Bool {
+pub spec fn is_from_stranger(hop: Hop, marks: [Mark]) -> Bool {
   if hop.sightings.any(seen => is_stranger(seen.address, seen.lookup, marks)) { return true }
   sender = hop.sender else return false
   sender.address is some(address) and is_stranger(address, sender.lookup, marks)
