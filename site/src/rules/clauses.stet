@@ -14,6 +14,9 @@ pub data Clauses { by_keyword: Map<Text, List<Token>>, time: Text }
 // A paste that has lost its line breaks, or gained indents, runs the next fields into this one.
 // Returns what comes before them, since their clauses and times aren't this hop's.
 pub fn own_part(value: Str) -> Str {
+  claim value.starts_with(result)
+  claim every at in 0..result.size { not appears_at(value.lower_ascii(), "received:", at) }
+
   line = value[..value.lower_ascii().bytes.find_bytes("received:") else value.size]
   tokens = tokenize(line)
   for i, token in tokens {
@@ -25,6 +28,8 @@ pub fn own_part(value: Str) -> Str {
 }
 
 pub fn split_clauses(value: Str) -> Clauses {
+  claim value.contains(result.time)
+
   tokens = tokenize(value)
   end = find_time(value, tokens) else return Clauses { by_keyword: group(tokens), time: "" }
   time = value[tokens[end].start..].trim_prefix(";").trim()

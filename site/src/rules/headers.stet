@@ -14,7 +14,7 @@ pub data Headers {
   stray_lines: List<Int>,
 }
 
-type Line { number: Int, indent: Int, text: Text }
+type Line { number: Int, indent: Size, text: Text }
 
 pub fn Field.is_received(self) -> Bool { @name == "received" }
 
@@ -79,6 +79,13 @@ fn is_double_spaced(lines: [Line]) -> Bool {
 fn unfold(lines: [Line]) -> List<Field> {
   claim if lines_are_in_order(lines) { fields_are_in_order(result) }
 
+  // A Received line with no indent always begins a field of its own.
+  claim every line in lines {
+    if line.indent == 0 and line.is_received() {
+      result.any(field => field.first_line == line.number and field.is_received())
+    }
+  }
+
   margin = lines.first_where(line => line.is_received())?.indent else 0
   var fields = List<Field>()
   for line in lines {
@@ -133,6 +140,8 @@ spec fn lines_are_in_order(lines: [Line]) -> Bool {
 
 pub spec fn fields_are_in_order(fields: [Field]) -> Bool {
   every later in 0..fields.size {
-    every i in 0..later { fields[i].first_line < fields[later].first_line }
+    every i in 0..later {
+      fields[i].first_line <= fields[i].last_line < fields[later].first_line
+    }
   }
 }

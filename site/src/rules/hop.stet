@@ -38,6 +38,7 @@ pub fn read_hops(headers: Headers) -> List<Hop> {
     misses_no_address(hop.field.value.lower_ascii(), hop.sightings)
   }
 
+  claim every hop in result { has_own_time(hop) }
   claim if fields_are_in_order(headers.fields) { climbs_the_paste(result) }
 
   fields = headers.fields.filter(field => field.is_received()).reversed()
@@ -45,7 +46,7 @@ pub fn read_hops(headers: Headers) -> List<Hop> {
 }
 
 fn read_hop(field: Field) -> Hop {
-  claim result.field == field
+  claim result.field == field and has_own_time(result)
   claim misses_no_address(field.value.lower_ascii(), result.sightings)
 
   own = own_part(field.value)
@@ -88,4 +89,9 @@ pub fn Hop.source(self) -> Text {
 // Each hop was pasted above the one before it, so no time stamp can have changed their order.
 pub spec fn climbs_the_paste(hops: [Hop]) -> Bool {
   every i in 1..hops.size { hops[i].field.first_line < hops[i - 1].field.first_line }
+}
+
+// A hop's time is read from text in its own field, and not from one that has run into it.
+pub spec fn has_own_time(hop: Hop) -> Bool {
+  own_part(hop.field.value).contains(hop.written_time) and hop.time == read_time(hop.written_time)
 }

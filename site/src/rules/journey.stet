@@ -2,7 +2,7 @@
 import extra/mime
 import ./handoff { Handoff, compare }
 import ./headers { Field, read_headers }
-import ./hop { Hop, climbs_the_paste, read_hops }
+import ./hop { Hop, climbs_the_paste, has_own_time, read_hops }
 import ./marks { Mark }
 import ./sightings { misses_no_address }
 import ./stamp { Reading, read_time }
@@ -29,6 +29,7 @@ pub fn read_journey(pasted: Str, marks: [Mark]) -> Journey {
   claim result.hops.size == received.size
   claim every i, hop in result.hops { hop.field == received[received.size - 1 - i] }
   claim climbs_the_paste(result.hops)
+  claim every hop in result.hops { has_own_time(hop) }
 
   claim every wait in result.waits { is_between_hops(wait, result.hops) }
   claim result.waits.size == max(0, result.hops.count(hop => hop.time is :readable(_)) - 1)
