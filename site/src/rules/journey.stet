@@ -7,7 +7,9 @@ import ./marks { Mark }
 import ./sightings { misses_no_address }
 import ./stamp { Reading, read_time }
 import ./trust { find_border, is_from_stranger }
-import ./waits { Wait, are_in_step, head_start, measure, overall, senders_date }
+import ./waits {
+  Wait, are_in_step, head_start, is_weighed, measure, overall, run_forward, senders_date,
+}
 
 // The sender wrote all of this. Its date isn't a hop's, so it's no part of the overall difference.
 pub data Origin { subject: Text, from: Text, to: Text, written_time: Text, time: Reading }
@@ -46,6 +48,18 @@ pub fn read_journey(pasted: Str, marks: [Mark]) -> Journey {
 
   claim every i, hop in result.hops {
     if is_from_stranger(hop, marks) { result.border >= i }
+  }
+
+  spec hop_times = result.hops.map(hop => hop.time.instant())
+  claim every wait in result.waits {
+    is_weighed(wait, hop_times, result.border, result.origin.time.instant())
+  }
+
+  // Whatever a sender writes, it can't hide a delay between verified hops whose clocks agree.
+  claim if run_forward(hop_times, result.border) {
+    every wait in result.waits {
+      if wait.from >= result.border { wait.real == wait.seconds }
+    }
   }
 
   headers = read_headers(pasted)

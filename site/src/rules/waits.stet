@@ -31,6 +31,13 @@ pub fn Wait.kind(self) -> Kind {
 // `border` is the first verified hop.
 pub fn measure(times: [Instant?], border: Size = 0, sent: Instant? = none) -> List<Wait> {
   claim every wait in result { is_measured(wait, times) }
+  claim every wait in result { is_weighed(wait, times, border, sent) }
+  claim if run_forward(times, border) {
+    every wait in result {
+      if wait.from >= border { wait.real == wait.seconds }
+    }
+  }
+
   claim result.sum(wait => wait.seconds) == (overall(times) else 0)
   claim (overall(times) is none) == result.is_empty()
 
@@ -81,6 +88,10 @@ pub fn measure(times: [Instant?], border: Size = 0, sent: Instant? = none) -> Li
 
 // Returns the wait from the sender's date to the first hop that has a time.
 pub fn head_start(sent: Instant?, times: [Instant?]) -> Wait? {
+  claim if result is some(wait) and sent is some(start) {
+    times[wait.to] is some(end) and is_real(wait.real, start, end, [], times[wait.to + 1..])
+  }
+
   start = try sent
   to = try times.find_where(time => time is not none)
   end = try times[to]
@@ -104,13 +115,18 @@ fn uncontradicted(start: Instant, end: Instant, earlier: [Instant?], later: [Ins
   spec earlier_agree = every time in earlier { (time else start) <= start }
   spec later_agree = every time in later { (time else end) >= end }
   claim if earlier_agree and later_agree { result == max(0, end - start) }
+  claim is_real(result, start, end, earlier, later)
 
   var left = start, arrived = end
-  for time in earlier {
+  for i, time in earlier {
+    invariant is_departure(left, start, end, earlier[..i])
+
     if time is some(seen) and seen <= end + ordinary_drift { left = max(left, seen) }
   }
 
-  for time in later {
+  for i, time in later {
+    invariant is_arrival(arrived, start, end, later[..i])
+
     if time is some(seen) and seen >= start - ordinary_drift { arrived = min(arrived, seen) }
   }
 
@@ -136,6 +152,14 @@ pub spec fn are_in_step(waits: [Wait]) -> Bool {
   every i, wait in waits { wait.from == i and wait.to == i + 1 }
 }
 
+pub spec fn run_forward(times: [Instant?], first: Size) -> Bool {
+  every later in first..times.size {
+    every i in first..later {
+      if times[i] is some(start) and times[later] is some(end) { start <= end }
+    }
+  }
+}
+
 spec fn is_measured(wait: Wait, times: [Instant?]) -> Bool {
   0 <= wait.from < wait.to < times.size
     and times[wait.from] is some(start)
@@ -143,6 +167,45 @@ spec fn is_measured(wait: Wait, times: [Instant?]) -> Bool {
     and wait.seconds == end - start
     and 0 <= wait.real <= max(0, wait.seconds)
     and every between in wait.from + 1..wait.to { times[between] is none }
+}
+
+// The real part of a wait between verified hops comes from verified times alone. That of any other
+// wait comes from all the times.
+pub spec fn is_weighed(wait: Wait, times: [Instant?], border: Size, sent: Instant?) -> Bool {
+  if not (0 <= wait.from < wait.to < times.size) { return false }
+  (some(start), some(end)) = (times[wait.from], times[wait.to]) else return false
+  later = times[wait.to + 1..]
+  if not is_real(wait.real - wait.disputed, start, end, [sent] + times[..wait.from], later) {
+    return false
+  }
+
+  if wait.from < border { return wait.disputed == 0 }
+  is_real(wait.real, start, end, times[border..wait.from], later)
+}
+
+// What's real runs from the latest time before the wait to the earliest time after it. A time
+// that's more than five minutes past the wait's other end doesn't count.
+spec fn is_real(real: Int, start: Int, end: Int, earlier: [Instant?], later: [Instant?]) -> Bool {
+  opaque
+
+  any left: Instant {
+    is_departure(left, start, end, earlier) and any arrived: Instant {
+      is_arrival(arrived, start, end, later) and real == max(0, arrived - left)
+    }
+  }
+}
+
+spec fn is_departure(left: Instant, start: Int, end: Int, earlier: [Instant?]) -> Bool {
+  (left == start or (start < left <= end + 300 and earlier.has(left))) and every time in earlier {
+    if time is some(seen) { seen <= left or seen > end + 300 }
+  }
+}
+
+spec fn is_arrival(arrived: Instant, start: Int, end: Int, later: [Instant?]) -> Bool {
+  (arrived == end or (start - 300 <= arrived < end and later.has(arrived)))
+    and every time in later {
+      if time is some(seen) { seen >= arrived or seen < start - 300 }
+    }
 }
 
 // When every hop has a readable time, the signed waits add up to the last time minus the first.
