@@ -21,6 +21,13 @@ pub fn read_mark(typed: Str) -> Mark? {
 
 // A domain covers the names under it. A single word doesn't, or "com" would cover half the world.
 pub fn Mark.covers(self, host: Host) -> Bool {
+  // A name that only ends like ours, as yours.example does like ours.example, isn't covered.
+  claim if result and self is :domain(domain) {
+    host is :name(name)
+      and name.ends_with(domain)
+      and (name.size == domain.size or name[name.size - domain.size - 1] == '.')
+  }
+
   match (self, host) {
     (:domain(domain), :name(name)) =>
       name == domain or (domain.has('.') and name.ends_with(".{domain}"))

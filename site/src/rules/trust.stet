@@ -49,6 +49,17 @@ pub fn last_break(hops: [Hop], marks: [Mark]) -> Size? {
 
 // Says whether a hop got the message from its own machine, its own network or a marked server.
 fn vouches(hop: Hop, marks: [Mark]) -> Bool {
+  spec is_sound = not (hop.is_run_on or hop.follows_stray or is_from_stranger(hop, marks))
+  spec has_no_address = hop.sender is some(sender) and sender.address is none
+  claim if not has_no_address { result == is_sound }
+  claim if has_no_address {
+    result
+      == (is_sound
+        and hop.has_only_greeting
+        and hop.sender?.greeting is some(name)
+        and (name.is_loopback() or is_marked(name, marks)))
+  }
+
   if hop.is_run_on or hop.follows_stray { return false }
   if outside_address(hop, marks) is not none { return false }
   sender = hop.sender else return true

@@ -16,6 +16,17 @@ pub data Verdict { outcome: Outcome, headline: Text, detail: Text }
 pub data Tally { real_delay: Int, disagreements: Int, mismatches: Int }
 
 pub fn judge(journey: Journey) -> Verdict {
+  spec is_any_delay = journey.head_start?.kind() == :delay
+    or any wait in journey.waits { wait.kind() == :delay }
+  claim (result.outcome == :delayed) == is_any_delay
+
+  // The help desk is never told that there was no delay when some wait was long.
+  claim if result.outcome == :prompt {
+    not journey.waits.is_empty()
+      and -60 < (journey.head_start?.seconds else 0) < 60
+      and every wait in journey.waits { -60 < wait.seconds < 60 }
+  }
+
   delays = journey.every_wait().filter(is_delay)
   wait = delays.max_by(it => it.real) else return without_delay(journey)
   from = if wait.from == senders_date { "the sender" } else { journey.hops[wait.from].label() }

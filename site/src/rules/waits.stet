@@ -20,7 +20,8 @@ pub type Kind = prompt | delay | doubtful | disagreement
 
 pub fn Wait.kind(self) -> Kind {
   claim (result == :disagreement) == (@seconds < 0)
-  claim if result == :delay { @real >= 60 }
+  claim (result == :delay) == (@seconds >= 0 and @real >= 60)
+  claim (result == :prompt) == (0 <= @seconds < 60 and @real < 60)
 
   if @seconds < 0 { return :disagreement }
   if @real >= least_delay { return :delay }
