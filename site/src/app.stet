@@ -4,6 +4,7 @@ import uploads
 import widgets/toasts
 import ./desk
 import ./intake
+import ./my_servers
 import ./views/inbox { Inbox }
 import ./views/ladder { Ladder }
 import ./views/marking { MyServers }
@@ -12,6 +13,18 @@ import ./views/timeline { Timeline }
 import ./views/welcome { Welcome }
 
 const config = site.Config { base: "./" }
+
+// The headers are never sent or saved, and reach the clipboard only in a report.
+claim never uses network
+
+claim never uses Storage except [
+  Storage.get,
+  my_servers.set_entries,
+  my_servers.add,
+  my_servers.unmark,
+]
+
+claim never uses Clipboard.write except [summary.copy_report]
 
 view Page() {
   <div class="page" on.paste={intake.paste(event)}>

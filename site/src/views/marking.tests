@@ -38,6 +38,7 @@ test "typed marks outlast a reload, and the headers don't" {
   tab.click("The late invoice")
   tab.type("Add your servers", "10.20.0.0/16")
   tab.press("enter")
+  expect tab.stored(:local, "my-servers") == `{"entries":["10.20.0.0/16"]}`
   tab.reload()
   expect tab.value("Paste raw headers") == ""
   tab.click("The late invoice")
