@@ -75,7 +75,7 @@ fn group(tokens: [Token]) -> Map<Text, List<Token>> {
 // The receiver's own "by" is the last that follows a note of the sender's address.
 fn find_receivers_by(tokens: [Token]) -> Int? {
   for i in reverse 1..tokens.size {
-    follows_note = tokens[i - 1].is_comment or tokens[i - 1].text.ends_with("]")
+    follows_note = tokens[i - 1].is_comment or tokens[i - 1].text.last_bytes(1) is "]" | ")"
     if follows_note and tokens[i].is_word("by") { return i }
   }
 
@@ -102,15 +102,16 @@ fn tokenize(value: Str) -> List<Token> {
     }
 
     is_comment = rest[0] == '('
-    text = rest[..size].trim_prefix("(").trim_suffix(")")
-    if not text.is_blank() { tokens.push(Token { text, is_comment, start }) }
+    text = if is_comment { rest[1..size].trim_suffix(")") } else { rest[..size] }
+    if is_comment or not text.is_blank() { tokens.push(Token { text, is_comment, start }) }
     start += size
   }
 
   tokens
 }
 
-// Comments nest. One that's never closed ends at the last semicolon, so that the time isn't lost.
+// Comments nest. One that's never closed may be a greeting's, so it ends before the receiver's
+// "by". Failing that, it ends at the last semicolon, so that the time isn't lost.
 fn comment_size(rest: Str) -> Int {
   var depth = 0
   for i, byte in rest.bytes {
@@ -119,5 +120,5 @@ fn comment_size(rest: Str) -> Int {
     if depth == 0 { return i + 1 }
   }
 
-  rest.bytes.find_last(';') else rest.size
+  rest.lower_ascii().bytes.find_last_bytes(" by ") else rest.bytes.find_last(';') else rest.size
 }

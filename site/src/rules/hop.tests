@@ -67,6 +67,16 @@ test "a greeting can't supply the server, the protocol, the id or the time" {
   expect hop.time.instant() == 1_799_143_200
 }
 
+test "a greeting's unmatched parenthesis can't hide the receiver's name" {
+  clause = each(
+    "a by fake( (unknown [192.0.2.1])",
+    "[192.0.2.1] (helo=a) by fake)",
+    "[192.0.2.1] (helo=a) by fake )",
+    "[192.0.2.1] (helo=a) by fake ()",
+  )
+  expect hop_of("from {clause} by mx (Postfix); 5 Jan 2027 10:00 +0000").label() == "mx"
+}
+
 test "a line may lack its sender, its server, its semicolon or its time" {
   expect hop_of("by mx (Postfix, from userid 0); 5 Jan 2027 10:00 +0000").sender is none
   expect hop_of("(qmail 12 invoked by uid 89); 5 Jan 2027 10:00 -0000").server is none

@@ -1,4 +1,15 @@
 import ../samples { Sample }
+import ./fixtures { from_clauses, hostile_greeting }
+import ./headers { without_long_body }
+import ./report { write_report }
+
+// This is midnight UTC on 5 January 2027.
+const midnight = 1_799_107_200
+
+type QuarterHours = Int where -48 <= it <= 56
+type Stop { seconds: u16?, zone: QuarterHours, is_folded: Bool }
+type Margin = bare | indented | quoted
+type LineEnd = unix | windows | double
 
 test "the invoice's waits are measured across four time zones" {
   journey = read_journey(Sample.invoice.headers, [])
@@ -10,3 +21,85 @@ test "the invoice's waits are measured across four time zones" {
 
 expect read_journey("Received: by a\nSubject: =?utf-8?Q?one=0D=0Atwo?=", []).origin.subject
   == "one two"
+
+// Writes the time by hand, so that it shares nothing with the code that reads it.
+fn Stop.lines(self, name: Str) -> List<Text> {
+  seconds = @seconds else return ["Received: by {name}"]
+  local = 5 * 86_400 + Int(seconds) + @zone * 900
+  time = [local / 3600 % 24, local / 60 % 60, local % 60].map(it => it.zero_pad(2)).join(":")
+  sign = if @zone < 0 { "-" } else { "+" }
+  zone = (@zone.abs() / 4 * 100 + @zone.abs() % 4 * 15).zero_pad(4)
+  written = "{local / 86_400} Jan 2027 {time} {sign}{zone}"
+  if @is_folded {
+    ["Received: by {name};", "\t{written}"]
+  } else {
+    ["Received: by {name}; {written}"]
+  }
+}
+
+fn headers_for(stops: [Stop]) -> List<Text> {
+  var lines = List<Text>()
+  for i, stop in reverse stops {
+    lines += stop.lines("s{i}")
+    lines.push("X-Received: by x; 1 Jan 2020 00:00 +0000")
+  }
+
+  lines + ["Date: 2 Jan 2020 00:00 +0000"]
+}
+
+test "each hop reads back in order with its own time, in any zone and any style of paste" (
+  stops: List<Stop>,
+  margin: Margin,
+  line_end: LineEnd,
+) {
+  lines = headers_for(stops).map(line => "{["", "    ", "> > "][Int(margin)]}{line}")
+  journey = read_journey(lines.join(["\n", "\r\n", "\n\n"][Int(line_end)]), [])
+  expect journey.hops.map(hop => hop.label()) == List.filled_by(stops.size, i => "s{i}")
+  expect journey.hops.map(hop => hop.time.instant().map(instant => instant - midnight))
+    == stops.map(stop => stop.seconds.map(seconds => Int(seconds)))
+  expect journey.stray_lines.is_empty() and not journey.hops.any(hop => hop.is_run_on)
+}
+
+test "where line breaks are lost, each hop is read or owned up to, and none has another's time" (
+  stops: List<Stop>,
+  picks: List<u8>,
+) {
+  var pasted = ""
+  for i, line in headers_for(stops) {
+    pasted += line + ["\n", " ", "\n "][Int(picks.get(i) else 0) % 3]
+  }
+
+  journey = read_journey(pasted, [])
+  expect journey.hops.size + journey.stray_lines.size == stops.size
+  for hop in journey.hops {
+    stop = stops[hop.label().trim_prefix("s").to_int() else panic("no stop has this name")]
+    expect hop.time.instant().map(it => it - midnight) == stop.seconds.map(it => Int(it))
+  }
+}
+
+test "no greeting changes the name or the time of a verified hop" (picks: List<u8>) {
+  for clause in from_clauses(hostile_greeting(picks), "93.184.216.66") {
+    pasted = "Received: {clause} by mx.ours.example; 5 Jan 2027 00:00 +0000"
+    journey = read_journey(pasted, [Mark.domain("ours.example")])
+    for hop in journey.hops[journey.border..] {
+      expect hop.label() == "mx.ours.example" and hop.time.instant() == midnight
+    }
+  }
+}
+
+test "dropping a long body leaves the journey as it was" {
+  headers = each(Sample.all).headers.replace("\n", each("\n", "\r\n"))
+  kept = without_long_body("{headers}\n{"body\n".repeat(10_000)}")
+  expect not kept.contains("body")
+  expect read_journey(kept, []) == read_journey(headers, [])
+}
+
+test "a paste that's cut short anywhere still gives a report of each hop" {
+  headers = Sample.forgery.headers
+  for size in 0..=headers.size {
+    journey = read_journey(headers[..size], [Mark.domain("harborline.example")])
+    expect journey.hops.size == headers[..size].count("Received:")
+    expect journey.hops.size - journey.border <= 2
+    expect write_report(journey).contains("\n{journey.hops.size}. ") == (journey.hops.size > 0)
+  }
+}

@@ -6,3 +6,20 @@ test "a zone can change the day as well as the hour" {
   expect "{day(1_799_143_200, 0)} {clock(1_799_143_200, 0)}" == "5 Jan 2027 10:00:00"
   expect "{day(1_799_143_200, -39_600)} {clock(1_799_143_200, -39_600)}" == "4 Jan 2027 23:00:00"
 }
+
+test "a length that's shown reads back exactly, so what's shown adds up" (seconds: i32) {
+  shown = length(seconds)
+  var total = 0
+  for part in shown.trim_prefix("−").words() {
+    unit = match part.last_bytes(1) {
+      "d" => 86_400
+      "h" => 3600
+      "m" => 60
+      else => 1
+    }
+
+    total += unit * (part[..part.size - 1].to_int() else panic("not a number"))
+  }
+
+  expect (if shown.starts_with("−") { -total } else { total }) == seconds
+}
