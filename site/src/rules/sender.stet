@@ -27,9 +27,11 @@ pub fn read_sender(tokens: [Token]) -> Sender {
   notes = rest.first_items(if has_word { 2 } else { 3 }).map(words_in)
   greeted = greeting_in(notes.first() else [])
   var sightings = notes.flat_map(sightings_in)
-  if sightings.is_empty() and greeted is none { sightings = first_sightings(rest) }
+  if sightings.is_empty() and greeted is none { sightings = untidy_sightings(rest) }
   if sightings.is_empty() and first is some(:address(address)) {
-    sightings.push(Sighting { address, lookup: none })
+    // A private address is a common greeting, and the note after it may have hidden the real one.
+    is_greeting = is_internal(address) and greeted is none and not rest.is_empty()
+    if not is_greeting { sightings.push(Sighting { address, lookup: none }) }
   }
 
   // The last outside address wins, so a sender gains nothing by slipping one into its greeting.
@@ -40,9 +42,12 @@ pub fn read_sender(tokens: [Token]) -> Sender {
   Sender { greeting: read_host(greeting), address: seen?.address, lookup }
 }
 
-// In any other style, the first token that has an address is the likeliest to have the sender's.
-fn first_sightings(tokens: [Token]) -> List<Sighting> {
-  tokens.map(token => find_sightings("({token.text})")).first_where(it => not it.is_empty()) else []
+// In any other style, the sender's address is in a word, the first comment or a "(name [address])".
+fn untidy_sightings(tokens: [Token]) -> List<Sighting> {
+  first_comment = tokens.first_where(token => token.is_comment)?.start
+  notes =
+    tokens.filter(it => not it.is_comment or it.start == first_comment or it.text.ends_with("]"))
+  notes.flat_map(token => find_sightings("({token.text})"))
 }
 
 fn words_in(token: Token) -> List<Text> {

@@ -69,9 +69,16 @@ test "a stranger's address breaks the chain, however it's written" {
 }
 
 test "a greeting doesn't vouch beside an address that can't be read" {
-  greeting = each("localhost", "box.ours.example")
-  note = each("(unknown [93.184.x.x])", "(093.184.216.066)", "(HELO a) (redacted)")
-  expect border([forged, "from {greeting} {note} by mx.ours.example"], ["ours.example"]) == 1
+  greeting = each("localhost", "box.ours.example", "[10.0.0.1]", "[127.0.0.1]")
+  note =
+    each("(unknown [93.184.x.x])", "(093.184.216.066)", "(redacted) (TLS) (Client CN 10.0.0.1)")
+  for from in [
+    "{greeting} {note}",
+    "localhost (HELO a) (redacted)",
+    "box.ours.example (HELO a) (redacted)",
+  ] {
+    expect border([forged, "from {from} by mx.ours.example"], ["ours.example"]) == 1
+  }
 }
 
 test "a receiver's own public address and version don't break the chain" {
