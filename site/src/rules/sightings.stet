@@ -28,8 +28,9 @@ pub fn find_sightings(value: Str) -> List<Sighting> {
 // Says whether the line has nothing between "from" and "by" but one name. Anything more might be an
 // address that can't be read.
 pub fn has_only_greeting(value: Str) -> Bool {
-  line = value.lower_ascii()
-  last_by(line, split_words(line)) == 2 and line.words().list() is ["from", _, "by", ..]
+  // These are how Sendmail and Cyrus say that there was no address to record.
+  line = value.lower_ascii().replace(" (localhost) ", " ").replace(" ([unix socket]) ", " ")
+  line.words_n(4) is ["from", _, "by", ..] and last_by(line, split_words(line)) == 2
 }
 
 // A greeting can include "by", but the receiver's own comes after it.

@@ -41,6 +41,8 @@ test "steps inside one machine don't break the chain" {
     "(qmail 1 invoked by uid 89)",
     "from localhost by localhost",
     "from mx.ours.example by lda",
+    "from localhost (localhost) by lda (8.14.4/8.14.4)",
+    "from mx.ours.example ([unix socket]) by lda (Cyrus 2.5.10) with LMTPA",
   )
   expect border([theirs, gateway, step], ["mx.ours.example"]) == 1
 }
