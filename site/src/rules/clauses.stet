@@ -85,9 +85,9 @@ fn find_receivers_by(tokens: [Token]) -> Int? {
 fn Token.is_word(self, word: Str) -> Bool { not @is_comment and @text.equals_no_case_ascii(word) }
 
 fn Token.is_field_name(self) -> Bool {
-  word = @text.lower_ascii()
-  name = word.strip_suffix(":") else return false
-  if @is_comment or name.is_empty() or keywords.has(name) { return false }
+  if @is_comment or not @text.ends_with(":") { return false }
+  name = @text.trim_suffix(":").lower_ascii()
+  if name.is_empty() or keywords.has(name) { return false }
   name.bytes.skip(0, field_name_bytes) == name.size
 }
 

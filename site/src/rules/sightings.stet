@@ -55,6 +55,7 @@ fn address_in(word: [u8]) -> Addr? {
   claim if addr.parse(word) is some(address) { result == address }
 
   if addr.parse(word) is some(address) { return address }
+  if not (word.has(':') or word.ends_with(".")) { return none }
   bare = word.strip_suffix(".") else word
   before_port(bare) else try before_port(try bare.cut(':').1)
 }
