@@ -88,7 +88,14 @@ fn unfold(lines: [Line]) -> List<Field> {
 
   margin = lines.first_where(line => line.is_received())?.indent else 0
   var fields = List<Field>()
-  for line in lines {
+  for i, line in lines {
+    // Each field so far ends above this line, which keeps the proof of their order quick.
+    invariant if lines_are_in_order(lines) {
+      every field in fields {
+        i > 0 and field.first_line <= field.last_line <= lines[i - 1].number
+      }
+    }
+
     if line.indent <= margin and line.as_field() is some(field) {
       fields.push(field)
     } else if not fields.is_empty() {

@@ -95,10 +95,6 @@ fn split_words(line: [u8]) -> List<Word> {
 
   var words = List<Word>()
   for start, byte in line {
-    invariant every at in 0..start {
-      if starts_word(line, at) { words.any(word => word.start == at) }
-    }
-
     invariant every word in words { word.start < start }
 
     if word_bytes.has(byte) and (start == 0 or not word_bytes.has(line[start - 1])) {

@@ -126,6 +126,7 @@ fn uncontradicted(start: Instant, end: Instant, earlier: [Instant?], later: [Ins
   }
 
   for i, time in later {
+    // This mirrors the loop above, from the other end of the wait.
     invariant is_arrival(arrived, start, end, later[..i])
 
     if time is some(seen) and seen >= start - ordinary_drift { arrived = min(arrived, seen) }
