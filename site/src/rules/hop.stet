@@ -2,7 +2,7 @@
 import addr { Addr }
 import ./clauses { own_part, split_clauses }
 import ./headers { Field, Headers, fields_are_in_order }
-import ./host { Host, read_address, read_host }
+import ./host { Host, is_internal, read_address, read_host }
 import ./sender { Sender, read_sender }
 import ./sightings { Sighting, find_sightings, has_only_greeting, misses_no_address }
 import ./stamp { Reading, read_time }
@@ -76,7 +76,15 @@ pub fn Hop.hosts(self) -> List<Host> {
 pub fn Hop.label(self) -> Text { @server?.label() else "(unnamed server)" }
 
 // Names whoever handed over the message, by what the server saw and not by what it was told.
+// A greeting can imitate a private address, so an outside one is never passed over in silence.
 pub fn Hop.source(self) -> Text {
+  likeliest = @likeliest_source()
+  if @sender?.address is some(address) and not is_internal(address) { return likeliest }
+  outside = @sightings.last_where(seen => not is_internal(seen.address)) else return likeliest
+  "{likeliest}, or perhaps from {outside.address}"
+}
+
+fn Hop.likeliest_source(self) -> Text {
   sender = @sender else return "a program on the same machine"
   match (sender.lookup, sender.address, sender.greeting) {
     (some(name), some(address), _) => "{name.label()} ({address})"

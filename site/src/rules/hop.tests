@@ -1,3 +1,4 @@
+import ./fixtures { from_clauses, hostile_greeting }
 import ./headers { read_headers }
 
 fn hop_of(value: Str) -> Hop {
@@ -75,6 +76,16 @@ test "a greeting's unmatched parenthesis can't hide the receiver's name" {
     "[192.0.2.1] (helo=a) by fake ()",
   )
   expect hop_of("from {clause} by mx (Postfix); 5 Jan 2027 10:00 +0000").label() == "mx"
+}
+
+test "a message from outside is never said to be only from inside" (picks: List<u8>) {
+  expect hop_of("from a ([10.0.0.1]) by mx (192.0.2.1)").source() == "10.0.0.1"
+  expect hop_of("from a ([10.0.0.1]) b (192.0.2.1) by mx").source()
+    == "10.0.0.1, or perhaps from 192.0.2.1"
+  for clause in from_clauses(hostile_greeting(picks), "93.184.216.66") {
+    source = find_sightings(hop_of("{clause} by mx").source())
+    expect source.any(seen => seen.address.scope() is not :private | :loopback)
+  }
 }
 
 test "a line may lack its sender, its server, its semicolon or its time" {
