@@ -1,4 +1,5 @@
 import ./fixtures { from_clauses, hops_from, hostile_greeting }
+import ./journey { read_journey }
 import ./marks { read_mark }
 
 const theirs = "from pc ([10.1.1.1]) by out.theirs.example"
@@ -112,4 +113,9 @@ test "trust doesn't reach across a Received line that was left out" {
   hidden = "\nX-Spam: no{each("\n ", " ")}Received: {gateway}"
   expect border([forged, mailbox + hidden, mailbox], ["ours.example"]) == 1
   expect border([gateway + hidden, mailbox], ["ours.example"]) == 0
+}
+
+test "a forged line isn't verified for being the top one that was read" {
+  pasted = "Delivered-To: me Received: {gateway}{each("\n", "\n\n")}Received: {forged}"
+  expect read_journey(pasted, [Mark.domain("ours.example")]).border == 1
 }
