@@ -50,6 +50,11 @@ pub fn read_journey(pasted: Str, marks: [Mark]) -> Journey {
     if is_from_stranger(hop, marks) { result.border >= i }
   }
 
+  // A line that was left out may be the one that names a stranger, so none below it is verified.
+  claim every line in result.stray_lines {
+    every i in result.border..result.hops.size { result.hops[i].field.first_line <= line }
+  }
+
   spec hop_times = result.hops.map(hop => hop.time.instant())
   claim every wait in result.waits {
     is_weighed(wait, hop_times, result.border, result.origin.time.instant())
