@@ -26,11 +26,8 @@ pub fn read_headers(pasted: Str) -> Headers {
   Headers { fields, stray_lines: find_strays(lines, fields) }
 }
 
-// Says whether a Received field was left out between this one and the next that was read.
-pub fn Headers.has_stray_below(self, field: Field) -> Bool {
-  stray = @stray_lines.first_where(line => line > field.last_line) else return false
-  next = @fields.first_where(it => it.first_line > field.first_line and it.is_received())
-  next is some(below) and stray < below.first_line
+pub fn Headers.has_stray_above(self, field: Field) -> Bool {
+  @stray_lines.any(line => line < field.first_line)
 }
 
 // An attachment would make the page's field slow. A short paste is kept whole, so that a blank line

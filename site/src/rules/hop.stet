@@ -13,8 +13,8 @@ pub data Hop {
   field: Field,
   // Another field has run into this one, and only what comes before it was read.
   is_run_on: Bool,
-  // A Received line was left out between this hop's and that of the hop before it.
-  follows_stray: Bool = false,
+  // A Received line was left out above this one, so a later part of the journey is missing.
+  is_below_stray: Bool = false,
   server: Host?,
   server_address: Addr?,
   // There's no sender when one program passes the message to another on the same machine.
@@ -39,10 +39,11 @@ pub fn read_hops(headers: Headers) -> List<Hop> {
   }
 
   claim every hop in result { has_own_time(hop) }
+  claim every hop in result { hop.is_below_stray == headers.has_stray_above(hop.field) }
   claim if fields_are_in_order(headers.fields) { climbs_the_paste(result) }
 
   fields = headers.fields.filter(field => field.is_received()).reversed()
-  fields.map(field => Hop { ..read_hop(field), follows_stray: headers.has_stray_below(field) })
+  fields.map(field => Hop { ..read_hop(field), is_below_stray: headers.has_stray_above(field) })
 }
 
 fn read_hop(field: Field) -> Hop {

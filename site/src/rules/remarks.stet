@@ -73,7 +73,11 @@ fn account_of(hop: Hop) -> Text {
 
 // Says why the hop at `index` doesn't vouch for an earlier line.
 pub fn explain_break(index: Int, hop: Hop, outside: Addr?) -> Text {
-  if hop.is_run_on or hop.follows_stray {
+  if hop.is_below_stray {
+    return "A later Received line was left out, so nothing vouches for it."
+  }
+
+  if hop.is_run_on {
     return "Hop {index + 1} can't vouch for it, since something between the two wasn't read."
   }
 

@@ -6,8 +6,10 @@ test "a mismatch quotes the name that failed to match, and not just its address"
 }
 
 test "a break in the chain that has no address to blame is explained too" {
-  hops = hops_from(["by a", "from b (hidden) by c", "by d\nTo: me Received: by e"])
+  hops = hops_from(["by a", "from b (hidden) by c", "by d To: me"])
   expect explain_break(1, hops[1], none)
     .contains("hop 2 got the message from a machine calling itself b,")
   expect explain_break(2, hops[2], none).starts_with("Hop 3 can't vouch for it")
+  below = hops_from(["by a", "by d\nTo: me Received: by e"])[0]
+  expect explain_break(0, below, none).starts_with("A later Received line was left out")
 }
