@@ -119,3 +119,9 @@ test "a forged line isn't verified for being the top one that was read" {
   pasted = "Delivered-To: me Received: {gateway}{each("\n", "\n\n")}Received: {forged}"
   expect read_journey(pasted, [Mark.domain("ours.example")]).border == 1
 }
+
+test "a gateway's line that has run into another field is noticed, however it's spelled" {
+  start = each(" RECEIVED: FROM ", " Received:\n from ", " --Received: from ", "\nReceived : from ")
+  hidden = "\nX-Spam: no{start}{gateway.trim_prefix("from ")}"
+  expect border([forged, mailbox + hidden], ["ours.example"]) == 1
+}
