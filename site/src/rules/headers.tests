@@ -37,3 +37,21 @@ test "a Received field that begins partway along a line is reported" {
   harmless = each("X-Received: by x", "DKIM-Signature: h=Received:from:to", "Subject: Received: 3")
   expect read_headers("Received: by a\n{harmless}").stray_lines.is_empty()
 }
+
+fn pick(choices: [Str], number: u8) -> Text { choices[Int(number) % choices.size] }
+
+test "each Received field is read or reported, in any spelling" (picks: List<[u8; 6]>) {
+  var pasted = "To: me"
+  for it in picks {
+    pasted += pick(["\n", "\n ", "\n\n", " ", "", " ---"], it[0])
+      + pick(["Received", "received", "RECEIVED"], it[1])
+      + pick([":", " :"], it[2])
+      + pick([" ", "", "\t", "\n ", "\n"], it[3])
+      + pick(["from", "FROM", "by", "By", "(qmail)"], it[4])
+      + pick([" ", "\t", "\n "], it[5])
+      + "mx"
+  }
+
+  headers = read_headers(pasted)
+  expect headers.fields.count(it => it.is_received()) + headers.stray_lines.size == picks.size
+}
