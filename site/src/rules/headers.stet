@@ -109,24 +109,41 @@ fn unfold(lines: [Line]) -> List<Field> {
 fn find_strays(lines: [Line], fields: [Field]) -> List<Int> {
   starts = Set.of(fields.map(field => field.first_line))
   var strays = List<Int>()
-  for line in lines {
+  for i, line in lines {
     if line.is_received() and not starts.has(line.number) { strays.push(line.number) }
-    strays.grow_by(line.count_received_inside(), line.number)
+    strays.grow_by(count_received_inside(line.text, lines.get(i + 1)?.text else ""), line.number)
   }
 
   strays
 }
 
-// Counts the Received fields that begin partway along a line. X-Received is another field.
-fn Line.count_received_inside(self) -> Int {
-  @text.bytes.find_all_bytes("Received:").count(at => {
-    value = @text[at + "Received:".size..].trim_start()
-    at > 0 and @text[at - 1] != '-' and ["from ", "by ", "("].any(it => value.starts_with(it))
+// Counts the Received fields that begin partway along a line. The value may be on the next one.
+fn count_received_inside(line: Str, next: Str) -> Int {
+  if not line.has(':') { return 0 }
+  text = "{line} {next}".lower_ascii()
+  text.bytes.find_all_bytes("received").count(at => {
+    0 < at < line.size
+      and not ends_with_name_prefix(text[..at])
+      and begins_received_value(text[at + "received".size..])
   })
 }
 
+// X-Received is another field.
+fn ends_with_name_prefix(text: Str) -> Bool { text.bytes is [.., 'a'..='z' | '0'..='9', '-'] }
+
+// A signature's list of fields, as in "h=Received : From : To", isn't a value.
+fn begins_received_value(after_name: Str) -> Bool {
+  value = after_name.trim_start().strip_prefix(":") else return false
+  match value.words_n(2) {
+    ["from" | "by", rest] => not rest.starts_with(":")
+    ["from" | "by"] => true
+    else => value.trim_start().starts_with("(")
+  }
+}
+
 fn Line.as_field(self) -> Field? {
-  (name, some(value)) = @text.cut(':') else return none
+  (before_colon, some(value)) = @text.cut(':') else return none
+  name = before_colon.trim_end()
   if name.is_empty() or name.bytes.skip(0, name_bytes) < name.size { return none }
 
   // A rewrapped line can begin with a time or an IPv6 address, which have colons too.
