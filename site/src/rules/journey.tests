@@ -103,3 +103,15 @@ test "a paste that's cut short anywhere still gives a report of each hop" {
     expect write_report(journey).contains("\n{journey.hops.size}. ") == (journey.hops.size > 0)
   }
 }
+
+test "what a sender puts after the gateway's name can't invent a delay between our servers" {
+  ending = each(
+    "; 5 Jan 2027 10:00 +0000\nX+A: ; 5 Jan 2027 01:00 +0000",
+    "; 5 Jan 2027 10:00 GMT\n+09:00",
+    `; 5 Jan 2027 10:00 +0000 (envelope-from ");5 Jan 2027 01:00 +0000("@evil.example)`,
+  )
+  pasted = "Received: from mx (10.0.0.2) by box.ours.example; 5 Jan 2027 10:00 +0000\n"
+    + "Received: from a (unknown [93.184.216.66]) by mx.ours.example{ending}"
+  report = write_report(read_journey(pasted, [Mark.domain("ours.example")]))
+  expect not report.contains("after it reached your servers")
+}
