@@ -115,3 +115,32 @@ test "what a sender puts after the gateway's name can't invent a delay between o
   report = write_report(read_journey(pasted, [Mark.domain("ours.example")]))
   expect not report.contains("after it reached your servers")
 }
+
+// Each of these tries to close what the server opened, and then to write a clause or a time.
+fn hostile_ending(picks: [u8]) -> Text {
+  pieces = [") by fake ", "] by fake ", ") id 666 ", ")", "(", "; 5 Jan 2027 01:00 +0000", "+09:00"]
+  picks.map(pick => pieces[Int(pick) % pieces.size]).join("")
+}
+
+test "no envelope or first header changes the name, the id or the time of a verified hop" (
+  picks: List<u8>,
+) {
+  hostile = hostile_ending(picks)
+  (address, time) = ("\"{hostile}\"@evil.example", "5 Jan 2027 00:00 GMT")
+  for ending in [
+    "(envelope-from <{address}>) id 7; {time}",
+    "id 7 for <{address}>; {time}",
+    "id 7; {time} (envelope-from {address})",
+    "id 7; {time}\n{hostile}",
+    "id 7; {time}\n\t{hostile}",
+    "id 7; {time}\nX+A: {hostile}",
+  ] {
+    pasted = "Received: from a (unknown [93.184.216.66]) by mx.ours.example {ending}"
+    journey = read_journey(pasted, [Mark.domain("ours.example"), Mark.domain("fake")])
+    expect journey.border == 0 or not picks.is_empty()
+    for hop in journey.hops[journey.border..] {
+      expect (hop.label(), hop.queue_id) == ("mx.ours.example", "7")
+      expect (hop.time.instant() else midnight) == midnight
+    }
+  }
+}
