@@ -40,7 +40,7 @@ test "fields that have run together are owned up to, and lend the first no time"
     css(".inbox .alert"),
     "2 Received lines were left out, starting at line {line}.",
   )
-  expect tab.has_text(css(".hop .run-on"), "Only the start of it was read")
+  expect tab.has_text(css(".hop .flaw"), "Only the start of it was read")
   tab.click("Copy report")
   expect tab.copied()?.contains("10:00:00 UTC [unverified]\n   Another field runs into this line.")
     == true

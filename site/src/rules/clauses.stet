@@ -1,8 +1,9 @@
 // Splits the value of a Received field into its clauses and its time (RFC 5321, section 4.4).
-import ./stamp { read_time }
+import ./stamp { Reading, read_time }
 
 const keywords: List<Text> = ["from", "by", "via", "with", "id", "for"]
 const word_ends = ascii_set(" \t(;")
+const delimiters = ascii_set("()];")
 const field_name_bytes = ascii_set_where(c => c is 'a'..='z' | '0'..='9' | '-' | '_')
 const most_words_in_time = 8
 
@@ -34,6 +35,36 @@ pub fn split_clauses(value: Str) -> Clauses {
   end = find_time(value, tokens) else return Clauses { by_keyword: group(tokens), time: "" }
   time = value[tokens[end].start..].trim_prefix(";").trim()
   Clauses { by_keyword: group(tokens[..end]), time }
+}
+
+// A sender's text can also come after the receiver's: in an envelope address, or in a first header
+// that has been taken for more of this field. Says whether that may have supplied a clause or the
+// time.
+pub fn is_ambiguous(value: Str, time: Str) -> Bool {
+  has_delimiter_in_address(value) or has_rival_time(value, time)
+}
+
+fn has_delimiter_in_address(value: Str) -> Bool {
+  end = value.bytes.find_last_bytes("\"@") else return false
+  quoted = value[..end].cut('"').1 else return false
+  quoted.bytes.find_in(delimiters) is not none
+}
+
+// There's either another time, or an ending that changes this one, as "+0900" does after "GMT".
+fn has_rival_time(value: Str, time: Str) -> Bool {
+  earlier = value.trim_end().trim_suffix(time).cut(';').1 else ""
+  others = "{earlier};{time.cut(';').1 else ""}"
+  if others.split(';').list().any(part => not leading_times(part).is_empty()) { return true }
+  instant = read_time(time).instant() else return false
+  leading_times(time).any(it => (it.instant() else instant) != instant)
+}
+
+// Returns the times that the first word reads as, or the first two, and so on.
+fn leading_times(text: Str) -> List<Reading> {
+  words = text.words().list()
+  readings =
+    List.filled_by(min(words.size, most_words_in_time), i => read_time(words[..=i].join(" ")))
+  readings.filter(it => it is :readable(_) | :no_zone)
 }
 
 pub fn Clauses.tokens(self, keyword: Str) -> List<Token> { @by_keyword.get(keyword) else [] }

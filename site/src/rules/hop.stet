@@ -1,6 +1,6 @@
 // A hop is one server's receipt of the message, as its Received field tells it.
 import addr { Addr }
-import ./clauses { own_part, split_clauses }
+import ./clauses { is_ambiguous, own_part, split_clauses }
 import ./headers { Field, Headers, fields_are_in_order }
 import ./host { Host, is_internal, read_address, read_host }
 import ./sender { Sender, read_sender }
@@ -9,10 +9,14 @@ import ./stamp { Reading, read_time }
 
 const angle_brackets = ascii_set("<>")
 
+// The name and the time in a line that has a flaw may be the sender's own words.
+pub type Flaw =
+  | run_on  // Another field has run into it, and only what comes before that was read.
+  | ambiguous
+
 pub data Hop {
   field: Field,
-  // Another field has run into this one, and only what comes before it was read.
-  is_run_on: Bool,
+  flaw: Flaw?,
   // A Received line was left out above this one, so a later part of the journey is missing.
   is_below_stray: Bool = false,
   server: Host?,
@@ -55,7 +59,7 @@ fn read_hop(field: Field) -> Hop {
   has_sender = clauses.by_keyword.has("from")
   Hop {
     field,
-    is_run_on: own.size < field.value.size,
+    flaw: find_flaw(field.value, own, clauses.time),
     server: read_host(clauses.words("by").first() else ""),
     server_address: clauses.tokens("by").filter_map(token => read_address(token.text)).first(),
     sender: if has_sender { read_sender(clauses.tokens("from")) } else { none },
@@ -67,6 +71,11 @@ fn read_hop(field: Field) -> Hop {
     written_time: clauses.time,
     time: read_time(clauses.time),
   }
+}
+
+fn find_flaw(value: Str, own: Str, time: Str) -> Flaw? {
+  if own.size < value.size { return :run_on }
+  if is_ambiguous(own, time) { :ambiguous } else { none }
 }
 
 // These are the name and the address that the server gave for itself.

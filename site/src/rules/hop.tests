@@ -109,14 +109,24 @@ test "a hop takes nothing from a field that has run into its own" {
     " Subject: from me; 5 Jan 2027 01:00 +0000",
   )
   hop = hop_of("by c; 5 Jan 2027 10:00 +0000{next}")
-  expect hop.is_run_on and hop.label() == "c" and hop.sender is none
+  expect hop.flaw == :run_on and hop.label() == "c" and hop.sender is none
   expect hop.time.instant() == 1_799_143_200
   expect hop_of("by c{next}").time == :missing
 }
 
 test "a colon in a greeting, a comment or a clause doesn't begin a field" {
   hop = hop_of("from a: (Authenticated sender: me) by mx:25 id: 7; 5 Jan 2027 10:00 +0000")
-  expect not hop.is_run_on and hop.time.instant() == 1_799_143_200
+  expect hop.flaw is none and hop.time.instant() == 1_799_143_200
+}
+
+test "a quoted address, a certificate or a zone's name doesn't make a line ambiguous" {
+  line = each(
+    `by mx for <"Jo Fenwick"@ours.example>; Tue, 5 Jan 2027 11:00:00 +0100 (CET; winter)`,
+    `from a (Client CN "a", Issuer "b" (verified OK)) by mx; 5 Jan 2027 11:00 +0100 CET`,
+    "from a (192.0.2.1); by mx; 2027-01-05 10:00:00.5 +0000 UTC m=+1.5",
+    "by mx; Tue, 5 Jan 2027 10:00:00 GMT (envelope-from a@b.example)",
+  )
+  expect hop_of(line).flaw is none and hop_of(line).time.instant() == 1_799_143_200
 }
 
 test "hops follow the pasted lines from the bottom up, whatever their times" (hours: List<u8>) {

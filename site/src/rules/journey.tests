@@ -57,7 +57,7 @@ test "each hop reads back in order with its own time, in any zone and any style 
   expect journey.hops.map(hop => hop.label()) == List.filled_by(stops.size, i => "s{i}")
   expect journey.hops.map(hop => hop.time.instant().map(instant => instant - midnight))
     == stops.map(stop => stop.seconds.map(seconds => Int(seconds)))
-  expect journey.stray_lines.is_empty() and not journey.hops.any(hop => hop.is_run_on)
+  expect journey.stray_lines.is_empty() and journey.hops.all(hop => hop.flaw is none)
 }
 
 test "where line breaks are lost, each hop is read or owned up to, and none has another's time" (
@@ -126,6 +126,9 @@ test "no envelope or first header changes the name, the id or the time of a veri
   picks: List<u8>,
 ) {
   hostile = hostile_ending(picks)
+
+  // A greeting can open a comment for the ending to close, with the receiver's words inside it.
+  greeting = each("a", "a (b) by fake (", "a (b) by fake; 5 Jan 2027 01:00 +0000 (")
   (address, time) = ("\"{hostile}\"@evil.example", "5 Jan 2027 00:00 GMT")
   for ending in [
     "(envelope-from <{address}>) id 7; {time}",
@@ -135,9 +138,9 @@ test "no envelope or first header changes the name, the id or the time of a veri
     "id 7; {time}\n\t{hostile}",
     "id 7; {time}\nX+A: {hostile}",
   ] {
-    pasted = "Received: from a (unknown [93.184.216.66]) by mx.ours.example {ending}"
+    pasted = "Received: from {greeting} (unknown [93.184.216.66]) by mx.ours.example {ending}"
     journey = read_journey(pasted, [Mark.domain("ours.example"), Mark.domain("fake")])
-    expect journey.border == 0 or not picks.is_empty()
+    if greeting == "a" and picks.is_empty() { expect journey.border == 0 }
     for hop in journey.hops[journey.border..] {
       expect (hop.label(), hop.queue_id) == ("mx.ours.example", "7")
       expect (hop.time.instant() else midnight) == midnight

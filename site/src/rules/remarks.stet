@@ -1,12 +1,25 @@
 // Says in words what each wait and each handoff means.
 import addr { Addr }
 import ./handoff { compare }
-import ./hop { Hop }
+import ./hop { Flaw, Hop }
 import ./waits { Kind, Wait, senders_date }
 import ./wording { length }
 
-pub const run_on_remark = "Only the start of it was read, and it can't be verified. "
+const run_on_remark = "Only the start of it was read, and it can't be verified. "
   + "Each field should begin a line, with no indent."
+
+const ambiguous_remark =
+  "The sender may have supplied its name or its time, so it can't be verified."
+
+pub table flaw_title(flaw: Flaw) -> Str {
+  :run_on    => "Another field runs into this line"
+  :ambiguous => "This line can be read in two ways"
+}
+
+pub table explain_flaw(flaw: Flaw) -> Text {
+  :run_on    => run_on_remark
+  :ambiguous => ambiguous_remark
+}
 
 pub table title(kind: Kind) -> Str {
   :prompt       => "Prompt"
@@ -77,8 +90,8 @@ pub fn explain_break(index: Int, hop: Hop, outside: Addr?) -> Text {
     return "A later Received line was left out, so nothing vouches for it."
   }
 
-  if hop.is_run_on {
-    return "Hop {index + 1} can't vouch for it, since something between the two wasn't read."
+  if hop.flaw is not none {
+    return "Hop {index + 1} can't vouch for it, since that hop's line can't be read for certain."
   }
 
   start = "Afterward, hop {index + 1}"

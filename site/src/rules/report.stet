@@ -1,6 +1,6 @@
 // Writes the findings as plain text, for a ticket. Its times are in UTC, like most servers' logs.
 import ./journey { Journey }
-import ./remarks { explain_handoff, explain_wait, run_on_remark, title }
+import ./remarks { explain_flaw, explain_handoff, explain_wait, flaw_title, title }
 import ./stamp { Reading }
 import ./verdict { judge }
 import ./waits { Wait }
@@ -40,9 +40,7 @@ fn hop_lines(journey: Journey, index: Int) -> List<Text> {
   id = if hop.queue_id.is_empty() { "" } else { ", id {hop.queue_id}" }
   standing = if index < journey.border { " [unverified]" } else { "" }
   lines.push("{index + 1}. {hop.label()}, {in_utc(hop.time)}{id}{standing}")
-  if hop.is_run_on {
-    lines.push("   Another field runs into this line. {run_on_remark}")
-  }
+  if hop.flaw is some(flaw) { lines.push("   {flaw_title(flaw)}. {explain_flaw(flaw)}") }
 
   lines
 }

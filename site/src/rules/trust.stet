@@ -25,7 +25,7 @@ pub fn find_border(hops: [Hop], marks: [Mark]) -> Size {
   }
 
   // Trust doesn't reach across what wasn't read.
-  claim every i in result..hops.size { not (hops[i].is_run_on or hops[i].is_below_stray) }
+  claim every i in result..hops.size { hops[i].flaw is none and not hops[i].is_below_stray }
 
   claim if marks.is_empty() { result == hops.size }
 
@@ -37,11 +37,11 @@ pub fn find_border(hops: [Hop], marks: [Mark]) -> Size {
   hops.size
 }
 
-// A greeting can imitate the end of one field and the start of another, so the name and the time
-// in a line that runs on may be the sender's. A line that was left out may name a stranger.
-fn can_be_border(hop: Hop, marks: [Mark]) -> Bool {
-  is_signed(hop, marks) and not (hop.is_run_on or hop.is_below_stray)
-}
+fn can_be_border(hop: Hop, marks: [Mark]) -> Bool { is_signed(hop, marks) and is_intact(hop) }
+
+// The sender may have written part of a line with a flaw, and one that was left out may name a
+// stranger.
+fn is_intact(hop: Hop) -> Bool { hop.flaw is none and not hop.is_below_stray }
 
 // Returns the last hop that doesn't vouch for the one before it.
 pub fn last_break(hops: [Hop], marks: [Mark]) -> Size? {
@@ -50,7 +50,7 @@ pub fn last_break(hops: [Hop], marks: [Mark]) -> Size? {
 
 // Says whether a hop got the message from its own machine, its own network or a marked server.
 fn vouches(hop: Hop, marks: [Mark]) -> Bool {
-  spec is_sound = not (hop.is_run_on or hop.is_below_stray or is_from_stranger(hop, marks))
+  spec is_sound = is_intact(hop) and not is_from_stranger(hop, marks)
   spec has_no_address = hop.sender is some(sender) and sender.address is none
   claim if not has_no_address { result == is_sound }
   claim if has_no_address {
@@ -61,7 +61,7 @@ fn vouches(hop: Hop, marks: [Mark]) -> Bool {
         and (name.is_loopback() or is_marked(name, marks)))
   }
 
-  if hop.is_run_on or hop.is_below_stray { return false }
+  if not is_intact(hop) { return false }
   if outside_address(hop, marks) is not none { return false }
   sender = hop.sender else return true
   if sender.address is not none { return true }

@@ -4,7 +4,7 @@ import ../desk
 import ../my_servers
 import ../rules/hop { Hop }
 import ../rules/marks { is_signed }
-import ../rules/remarks { explain_break, run_on_remark }
+import ../rules/remarks { explain_break, explain_flaw, flaw_title }
 import ../rules/stamp { Reading }
 import ../rules/trust { last_break, outside_address }
 import ../rules/wording { clock, day, zone_label }
@@ -48,10 +48,8 @@ pub view HopRung(index: Int, hop: Hop) {
         </button>
       </div>
       if @is_open { <Evidence hop={hop}/> }
-      if hop.is_run_on {
-        <p class="note run-on">
-          <strong>"Another field runs into this line"</strong>{run_on_remark}
-        </p>
+      if hop.flaw is some(flaw) {
+        <p class="note flaw"><strong>{flaw_title(flaw)}</strong>{explain_flaw(flaw)}</p>
       } else if index < desk.border and is_signed(hop, my_servers.marks) {
         <Lookalike/>
       }

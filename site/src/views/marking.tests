@@ -99,3 +99,10 @@ test "a greeting that imitates a private address is seen through" {
   expect tab.has_text(css(".lookalike"), "hop 2 may have got the message from 93.184.216.66.")
   expect tab.texts(css(".lookalike button")) == ["I know that 93.184.216.66 is mine"]
 }
+
+test "a line that has two times isn't verified, and the page says why" {
+  tab = open_tab("/")
+  tab.type("Paste raw headers", "Received: by a; 5 Jan 2027 10:00 GMT\n ; 5 Jan 2027 01:00 GMT")
+  tab.click("Hop 1 is mine")
+  expect tab.has_text(css(".hop.unverified .flaw"), "This line can be read in two ways")
+}
