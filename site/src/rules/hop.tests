@@ -88,6 +88,13 @@ test "a message from outside is never said to be only from inside" (picks: List<
   }
 }
 
+test "a greeting can't pass itself off as where the message came from" {
+  expect hop_of("from [93.184.216.66] (helo=a(198.51.100.7)) by mx").source()
+    == "198.51.100.7, or perhaps from 93.184.216.66"
+  expect hop_of("from bank.example(HELO a) (unknown [93.184.216.66]) by mx").source()
+    == "93.184.216.66 (said to be bank.example)"
+}
+
 test "a line may lack its sender, its server, its semicolon or its time" {
   expect hop_of("by mx (Postfix, from userid 0); 5 Jan 2027 10:00 +0000").sender is none
   expect hop_of("(qmail 12 invoked by uid 89); 5 Jan 2027 10:00 -0000").server is none
