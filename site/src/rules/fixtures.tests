@@ -45,6 +45,7 @@ pub fn hostile_greeting(picks: [u8]) -> Text {
     " helo=",
     "é",
     " (box.ours.example [93.184.216.66])",
+    " (bank.example [198.51.100.7])",
     " by box.ours.example",
     "; 5 Jan 2027 01:00 +0000",
     " Received: ",

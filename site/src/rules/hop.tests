@@ -78,13 +78,16 @@ test "a greeting's unmatched parenthesis can't hide the receiver's name" {
   expect hop_of("from {clause} by mx (Postfix); 5 Jan 2027 10:00 +0000").label() == "mx"
 }
 
-test "a message from outside is never said to be only from inside" (picks: List<u8>) {
+test "a source has the address that the server saw, under no name of the sender's choosing" (
+  picks: List<u8>,
+) {
   expect hop_of("from a ([10.0.0.1]) by mx (192.0.2.1)").source() == "10.0.0.1"
   expect hop_of("from a ([10.0.0.1]) b (192.0.2.1) by mx").source()
     == "10.0.0.1, or perhaps from 192.0.2.1"
   for clause in from_clauses(hostile_greeting(picks), "93.184.216.66") {
-    source = find_sightings(hop_of("{clause} by mx").source())
-    expect source.any(seen => seen.address.scope() is not :private | :loopback)
+    source = hop_of("{clause} by mx").source()
+    expect source.contains("93.184.216.66")
+    expect not source.starts_with("box.ours.example (93.184.216.66)")
   }
 }
 
