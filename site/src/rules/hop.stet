@@ -86,18 +86,32 @@ pub fn Hop.hosts(self) -> List<Host> {
 pub fn Hop.label(self) -> Text { @server?.label() else "(unnamed server)" }
 
 // Names whoever handed over the message, by what the server saw and not by what it was told.
-// A greeting can imitate a private address, so an outside one is never passed over in silence.
 pub fn Hop.source(self) -> Text {
-  likeliest = @likeliest_source()
-  if @sender?.address is some(address) and not is_internal(address) { return likeliest }
-  outside = @sightings.last_where(seen => not is_internal(seen.address)) else return likeliest
-  "{likeliest}, or perhaps from {outside.address}"
+  others = @other_addresses().map(address => "{address}").join(" or ")
+  if others.is_empty() {
+    @likeliest_source()
+  } else {
+    "{@likeliest_source()}, or perhaps from {others}"
+  }
+}
+
+// A greeting can imitate any address, so an outside one is never passed over in silence.
+pub fn Hop.other_addresses(self) -> List<Addr> {
+  addresses = Set.of(@sightings.map(seen => seen.address)).keys()
+  addresses.filter(address => not is_internal(address) and @sender?.address != address)
+}
+
+// Says whether the sender's name was looked up in a way that no greeting can imitate.
+pub fn Hop.is_lookup_sure(self) -> Bool {
+  sender = @sender else return false
+  @sightings.all(seen => sender.address != seen.address or seen.lookup == sender.lookup)
 }
 
 fn Hop.likeliest_source(self) -> Text {
   sender = @sender else return "a program on the same machine"
   match (sender.lookup, sender.address, sender.greeting) {
-    (some(name), some(address), _) => "{name.label()} ({address})"
+    (some(name), some(address), _) if @is_lookup_sure() => "{name.label()} ({address})"
+    (some(name), some(address), _) => "{address} (said to be {name.label()})"
     (none, some(address), _) => "{address}"
     (_, none, some(name)) => "a machine calling itself {name.label()}"
     (_, none, none) => "an unnamed machine"

@@ -69,6 +69,14 @@ test "a hop's details show its own lines, and close when the message changes" {
   expect tab.count(css(".evidence")) == 0
 }
 
+test "a hop's details don't present a greeting as what the server saw" {
+  tab = open_tab("/")
+  tab.type("Paste raw headers", "Received: from bank (HELO a) (192.0.2.1) (198.51.100.7) by mx")
+  tab.click("Details of hop 1")
+  expect tab.texts(css(".evidence dt"))[2..] == ["Or perhaps", "Said to be"]
+  expect tab.texts(css(".evidence dd")) == ["a", "192.0.2.1", "198.51.100.7", "bank"]
+}
+
 test "the sum shows each wait between hops, and leaves out the sender's date" {
   tab = open_tab("/")
   tab.click("The wrong clock")
