@@ -25,6 +25,11 @@ test "a borrowed greeting is disputed by the address behind it" {
   expect handoff("by a.bank.example", "from a.bank.example (x.bank.example [192.0.2.1])") == :same
 }
 
+test "a greeting that's only like the borrowed name is disputed too" {
+  after = "from {each("a", "b.bank.example")} (x.isp.example [192.0.2.1])"
+  expect handoff("by a.bank.example", after) == :disputed
+}
+
 test "a missing name is no mismatch" {
   expect handoff("by a", each("by z", "from unknown by z", "from [192.0.2.1] by z")) == :unknown
   expect handoff(each("by localhost", "(qmail 1)"), "from a by z") == :unknown
