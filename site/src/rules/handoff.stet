@@ -13,6 +13,14 @@ pub type Handoff =
 pub fn Handoff.is_mismatch(self) -> Bool { self is :different | :disputed }
 
 pub fn compare(before: Hop, after: Hop) -> Handoff {
+  // No greeting can hide that the message came from an outside address in another domain.
+  claim if after.sender is some(it)
+      and it.address is some(address)
+      and it.lookup?.domain() is some(found)
+      and before.server?.domain() is some(claimed) {
+    found == claimed or is_internal(address) or result.is_mismatch()
+  }
+
   sender = after.sender else return :unknown
   own = distinctive(before.hosts())
 

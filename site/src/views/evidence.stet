@@ -11,7 +11,10 @@ pub view Evidence(hop: Hop) {
       <Fact name="Sender called itself" value={hop.sender?.greeting?.label() else ""}/>
       <Fact name="Sender's address" value={hop.sender?.address.map(it => "{it}") else ""}/>
       <Fact name="Or perhaps" value={hop.other_addresses().map(it => "{it}").join(", ")}/>
-      <Fact name={if hop.is_lookup_sure() { "Looked up as" } else { "Said to be" }} value={hop.sender?.lookup?.label() else ""}/>
+      <Fact
+        name={if hop.is_lookup_sure() { "Looked up as" } else { "Said to be" }}
+        value={hop.sender?.lookup?.label() else ""}
+      />
       <Fact name="Protocol" value={hop.protocol}/>
       <Fact name="Queue ID" value={hop.queue_id}/>
       <Fact name="Recipient" value={hop.recipient}/>
