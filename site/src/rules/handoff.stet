@@ -6,7 +6,7 @@ import ./sender { Sender }
 pub type Handoff =
   | same
   | related   // The names differ, but seem to have one owner.
-  | disputed  // The sender used the right name, but its address belongs to another domain.
+  | disputed  // The sender used a fitting name, but its address belongs to another domain.
   | different
   | unknown  // There's nothing to compare.
 
@@ -28,11 +28,12 @@ pub fn compare(before: Hop, after: Hop) -> Handoff {
   is_local = sender.address?.scope() == :loopback
   told = distinctive(if is_local { sender.hosts() + after.hosts() } else { sender.hosts() })
 
-  if own.any(host => told.has(host)) {
-    return if is_disputed(before, sender) { :disputed } else { :same }
+  is_same = own.any(host => told.has(host))
+  if is_same or own.any(a => told.any(b => are_related(a, b))) {
+    if is_disputed(before, sender) { return :disputed }
+    return if is_same { :same } else { :related }
   }
 
-  if own.any(a => told.any(b => are_related(a, b))) { return :related }
   if own.any(a => told.any(b => (a is :name(_)) == (b is :name(_)))) {
     :different
   } else {

@@ -69,7 +69,8 @@ pub fn explain_handoff(before: Hop, after: Hop) -> Text? {
   match compare(before, after) {
     :same | :unknown => none
     :related => "The next server knew {before.label()} as {account_of(after)}."
-    :disputed => "The sender answered to {before.label()}, but it connected from {after.source()}."
+    :disputed => "The sender answered to {after.sender?.greeting?.label() else before.label()}, "
+      + "but it connected from {after.source()}."
     :different => "{before.label()} had it, but the next server got it from {account_of(after)}. "
       + "A hop may be missing, renamed or forged."
   }

@@ -5,6 +5,12 @@ test "a mismatch quotes the name that failed to match, and not just its address"
   expect explain_handoff(hops[0], hops[1])?.contains("from b.example (192.0.2.1).") == true
 }
 
+test "a disputed handoff quotes the greeting that was given" {
+  hops = hops_from(["by a.bank.example", "from b.bank.example (x.isp.example [192.0.2.1]) by c"])
+  expect explain_handoff(hops[0], hops[1])
+    == "The sender answered to b.bank.example, but it connected from x.isp.example (192.0.2.1)."
+}
+
 test "a break in the chain that has no address to blame is explained too" {
   hops = hops_from(["by a", "from b (hidden) by c", "by d To: me"])
   expect explain_break(1, hops[1], none)
