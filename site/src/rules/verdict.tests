@@ -40,6 +40,11 @@ test "a wait since the sender's date isn't lost when the first hop has no time" 
   expect judge(journey).headline == "It waited 4h between the sender and s2."
 }
 
+test "the sender isn't blamed for a wait that passed through our own untimed server" {
+  journey = journey_at(["?", "10:00"], sent: "01:00")
+  expect judge(journey).detail.starts_with("It reached your servers during that wait")
+}
+
 test "a first server's wrong clock is no delay on either side of it" {
   (first, border) = each(("01:00", 1), ("01:00", 2), ("09:00", 0), ("09:00", 1), ("09:00", 2))
   expect judge(journey_at([first, "05:00"], sent: "05:00", border: border)).outcome == :clocks
