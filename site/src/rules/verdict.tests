@@ -45,6 +45,15 @@ test "the sender isn't blamed for a wait that passed through our own untimed ser
   expect judge(journey).detail.starts_with("It reached your servers during that wait")
 }
 
+test "our servers are named just when one of them had the message during the wait" {
+  (from, to, border) = (each(-1..3), each(0..4), each(0..4))
+  if from >= to { return }
+  times: List<Text> =
+    List.filled_by(4, i => if i <= from { "01:00" } else if i < to { "?" } else { "02:00" })
+  detail = judge(journey_at(times, sent: "01:00", border: border)).detail
+  expect (detail.contains("after it reached") or detail.contains("during")) == (border < to)
+}
+
 test "a first server's wrong clock is no delay on either side of it" {
   (first, border) = each(("01:00", 1), ("01:00", 2), ("09:00", 0), ("09:00", 1), ("09:00", 2))
   expect judge(journey_at([first, "05:00"], sent: "05:00", border: border)).outcome == :clocks
