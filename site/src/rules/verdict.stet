@@ -78,6 +78,10 @@ fn without_delay(journey: Journey) -> Verdict {
 }
 
 fn blame(wait: Wait, border: Int, hop_count: Int) -> Text {
+  if wait.from < border < wait.to {
+    return "It reached your servers during that wait, but they recorded no readable time for it."
+  }
+
   if wait.from == senders_date {
     return "It may have sat in the sender's outbox, or the sender's clock may be wrong."
   }
@@ -89,10 +93,6 @@ fn blame(wait: Wait, border: Int, hop_count: Int) -> Text {
   if wait.from >= border { return "That was after it reached your servers." }
   if wait.to < border {
     return "That was before it reached your servers, if the unverified times are true."
-  }
-
-  if wait.to > border {
-    return "It reached your servers during that wait, but they recorded no readable time for it."
   }
 
   "That wait ended when your server accepted it. Its log will show whether it turned away earlier tries."
