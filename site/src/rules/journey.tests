@@ -147,3 +147,12 @@ test "no envelope or first header changes the name, the id or the time of a veri
     }
   }
 }
+
+test "no header can break a line of the report, or turn one around" {
+  (raw, encoded) =
+    each(("\r", "0B"), ("\u{85}", "C2=85"), ("\u{2028}", "E2=80=A8"), ("\u{202e}", "E2=80=AE"))
+  pasted = "Received: from x{raw}x by b{raw}b\n id 7{raw}7\nReceived: by a\nFrom: a{raw}a\n"
+    + "Subject: =?utf-8?Q?a={encoded}a?="
+  report = write_report(read_journey(pasted, [])).replace("\u{fffd}", "")
+  expect report.bytes.all(byte => byte is '\n' | ' '..='~')
+}
