@@ -1,5 +1,7 @@
 // Finds the header fields in whatever was pasted. Headers often reach a help desk inside a ticket,
 // so they may be quoted, indented, rewrapped or double-spaced, with other text around them.
+import printf
+import unicode
 
 const long_paste_bytes = 50_000
 const margin_bytes = ascii_set(" \t>")
@@ -36,6 +38,13 @@ pub fn without_long_body(pasted: Str) -> Text {
   if pasted.size < long_paste_bytes { return pasted }
   last = read_headers(pasted).fields.last() else return pasted
   pasted.lines()[..last.last_line].join("\n")
+}
+
+// A line break would add a line of the sender's to a report, and a direction mark could turn the
+// page's own words around. Hebrew and Arabic mail often has the two mild ones, so they're dropped.
+pub fn safe_to_show(text: Str) -> Text {
+  unmarked = text.replace("\u{200e}", "").replace("\u{200f}", "")
+  printf.replace_control_chars(unicode.words(unmarked).join(" "))
 }
 
 // Returns the lines that aren't blank, without their indents and quotation marks.
@@ -98,7 +107,7 @@ fn unfold(lines: [Line]) -> List<Field> {
     } else if not fields.is_empty() {
       edit last = fields[fields.size - 1]
       if not last.value.is_empty() { last.value.add(" ") }
-      last.value.add(line.text)
+      last.value.add(safe_to_show(line.text))
       last.last_line = line.number
     }
   }
@@ -148,7 +157,12 @@ fn Line.as_field(self) -> Field? {
 
   // A rewrapped line can begin with a time or an IPv6 address, which have colons too.
   if name[0].is_digit() or value.starts_with(":") { return none }
-  Field { name: name.lower_ascii(), value: value.trim(), first_line: @number, last_line: @number }
+  Field {
+    name: name.lower_ascii(),
+    value: safe_to_show(value),
+    first_line: @number,
+    last_line: @number,
+  }
 }
 
 fn Line.is_received(self) -> Bool { @as_field()?.is_received() else false }

@@ -1,7 +1,7 @@
 // A journey is all that can be read from one paste, given the servers that are marked.
 import extra/mime
 import ./handoff { Handoff, compare }
-import ./headers { Field, read_headers }
+import ./headers { Field, read_headers, safe_to_show }
 import ./hop { Hop, climbs_the_paste, has_own_time, read_hops }
 import ./marks { Mark }
 import ./sightings { misses_no_address }
@@ -131,10 +131,10 @@ fn read_origin(fields: [Field]) -> Origin {
   }
 }
 
-// An encoded value can hide a line break, which would add a line of the sender's to a report.
+// An encoded value can hide any character.
 fn text_of(fields: [Field], name: Str) -> Text {
   field = fields.first_where(it => it.name == name) else return ""
-  mime.decode_header_text(field.value).words().list().join(" ")
+  safe_to_show(mime.decode_header_text(field.value))
 }
 
 pub fn Journey.every_wait(self) -> List<Wait> { [@head_start].filter_map(wait => wait) + @waits }

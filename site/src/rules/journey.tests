@@ -156,3 +156,5 @@ test "no header can break a line of the report, or turn one around" {
   report = write_report(read_journey(pasted, [])).replace("\u{fffd}", "")
   expect report.bytes.all(byte => byte is '\n' | ' '..='~')
 }
+
+expect read_journey("Received: by a\nSubject: \u{200f}a\té", []).origin.subject == "a é"
