@@ -25,6 +25,11 @@ test "double-spaced headers end at a wider gap" {
   expect fields_in(pasted) == ["1-3 received=from a by b", "5-5 received=by a"]
 }
 
+test "double-spaced headers are read though a signature follows them" {
+  pasted = "Received: from a\n\n by b\n\nReceived: by a\n\nThanks,\nBob"
+  expect fields_in(pasted) == ["1-3 received=from a by b", "5-5 received=by a"]
+}
+
 test "a Received line in the body or inside another field is reported, and not read" {
   pasted = "Received: by a\nSubject: Hi\n Received: by b\n\nReceived: by c"
   expect fields_in(pasted) == ["1-1 received=by a", "2-3 subject=Hi Received: by b"]
