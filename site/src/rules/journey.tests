@@ -51,9 +51,12 @@ test "each hop reads back in order with its own time, in any zone and any style 
   stops: List<Stop>,
   margin: Margin,
   line_end: LineEnd,
+  ticket_ends: List<LineEnd>,
 ) {
   lines = headers_for(stops).map(line => "{["", "    ", "> > "][Int(margin)]}{line}")
-  journey = read_journey(lines.join(["\n", "\r\n", "\n\n"][Int(line_end)]), [])
+  ends = ["\n", "\r\n", "\n\n"]
+  ticket = ticket_ends.map(end => "Please help.{ends[Int(end)]}").join("")
+  journey = read_journey("{ticket}\n{lines.join(ends[Int(line_end)])}\n\n{ticket}", [])
   expect journey.hops.map(hop => hop.label()) == List.filled_by(stops.size, i => "s{i}")
   expect journey.hops.map(hop => hop.time.instant().map(instant => instant - midnight))
     == stops.map(stop => stop.seconds.map(seconds => Int(seconds)))
