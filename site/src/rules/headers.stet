@@ -66,19 +66,20 @@ fn filled_lines(pasted: Str) -> List<Line> {
 // which may quote the journey of a different message.
 fn header_block(lines: [Line]) -> [Line] {
   found = lines.find_where(line => line.is_received()) else return lines[..0]
-  spacing = if is_double_spaced(lines[found..]) { 2 } else { 1 }
+  is_double_spaced = has_blank_below(lines, found)
+  spacing = if is_double_spaced { 2 } else { 1 }
   var start = found, end = found + 1
   while start > 0 and lines[start].number - lines[start - 1].number <= spacing { start -= 1 }
-  while end < lines.size and lines[end].number - lines[end - 1].number <= spacing { end += 1 }
+  while end < lines.size and lines[end].number - lines[end - 1].number <= spacing {
+    if is_double_spaced and not has_blank_below(lines, end) { break }
+    end += 1
+  }
+
   lines[start..end]
 }
 
-fn is_double_spaced(lines: [Line]) -> Bool {
-  for i in 1..lines.size {
-    if lines[i].number == lines[i - 1].number + 1 { return false }
-  }
-
-  true
+fn has_blank_below(lines: [Line], index: Int) -> Bool {
+  lines.get(index + 1)?.number != lines[index].number + 1
 }
 
 // A line that has no name continues the field before it, even if it has lost its indent.
