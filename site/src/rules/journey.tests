@@ -97,6 +97,13 @@ test "dropping a long body leaves the journey as it was" {
   expect read_journey(kept, []) == read_journey(headers, [])
 }
 
+test "a long message that forwards another still warns of the lines that were left out" {
+  pasted = "Received: by desk\nFrom: me\n\n{Sample.invoice.headers}\n{"body\n".repeat(10_000)}"
+  kept = without_long_body(pasted)
+  expect kept.contains(Sample.invoice.headers.trim()) and kept.size < 5000
+  expect read_journey(kept, []).stray_lines.size == 6
+}
+
 test "a paste that's cut short anywhere still gives a report of each hop" {
   headers = Sample.forgery.headers
   for size in 0..=headers.size {
