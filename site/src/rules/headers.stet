@@ -4,6 +4,7 @@ import printf
 import unicode
 
 const long_paste_bytes = 50_000
+const lines_kept_after_stray = 200
 const margin_bytes = ascii_set(" \t>")
 const name_bytes = ascii_set_where(c => c is 'a'..='z' | 'A'..='Z' | '0'..='9' | '-' | '_' | '.')
 
@@ -32,12 +33,14 @@ pub fn Headers.has_stray_above(self, field: Field) -> Bool {
   @stray_lines.any(line => line < field.first_line)
 }
 
-// An attachment would make the page's field slow. A short paste is kept whole, so that a blank line
-// which has cut the headers short can be found and removed.
+// An attachment would make the page's field slow. Headers that were left out are kept, so that the
+// page can warn of them and they can be put right.
 pub fn without_long_body(pasted: Str) -> Text {
   if pasted.size < long_paste_bytes { return pasted }
-  last = read_headers(pasted).fields.last() else return pasted
-  pasted.lines()[..last.last_line].join("\n")
+  headers = read_headers(pasted)
+  last = headers.fields.last() else return pasted
+  strays_end = headers.stray_lines.last().map(line => line + lines_kept_after_stray) else 0
+  pasted.lines().first_items(max(last.last_line, strays_end)).join("\n")
 }
 
 // A line break would add a line of the sender's to a report, and a direction mark could turn the
