@@ -40,3 +40,10 @@ test "a file that isn't mail leaves the message as it was" {
   expect tab.has_text(css(".toast"), "No Received lines could be read from cat.jpg.")
   expect tab.count(css(".hop")) == 6
 }
+
+test "headers that are pasted into the list of servers aren't saved as servers" {
+  tab = open_tab("/")
+  tab.paste("Add your servers", "Received: by a\nFrom: a@b\nSubject: Hi, evil.example")
+  expect tab.count(css(".hop")) == 1
+  expect tab.stored(:local, "my-servers") is none
+}
