@@ -47,3 +47,19 @@ test "headers that are pasted into the list of servers aren't saved as servers" 
   expect tab.count(css(".hop")) == 1
   expect tab.stored(:local, "my-servers") is none
 }
+
+test "wherever headers are pasted, whole or in part, the list of servers stays as she made it" {
+  set_time_limit(120s)
+  tab = open_tab("/")
+  tab.paste("Add your servers", "ours.example, 2001:db8::/32")
+  tab.press("enter")
+  whole = Sample.forgery.headers
+  (trace, rest) = whole.cut_text("Date:")
+  for target in ["Add your servers", "Paste raw headers", "Copy report"] {
+    for text in [whole, whole.replace("\n", " "), trace, "Date:{rest else ""}"] {
+      tab.paste(target, text)
+      tab.focus("Clear")
+      expect tab.stored(:local, "my-servers") == `{"entries":["ours.example","2001:db8::/32"]}`
+    }
+  }
+}
