@@ -12,7 +12,12 @@ live saved = storage.slot("my-servers", Saved {})
 pub live entries = @saved.value.entries
 pub live marks = @entries.filter_map(entry => read_mark(entry))
 
-pub fn set_entries(typed: List<Text>) { @saved.set(Saved { entries: typed }) }
+// Returns false, and saves nothing, if what's being added has a header field in it.
+pub fn set_entries(typed: List<Text>) -> Bool {
+  if typed.any(entry => entry.contains(": ") and not @entries.has(entry)) { return false }
+  @saved.set(Saved { entries: typed })
+  true
+}
 
 pub fn add(entry: Str) {
   @saved.change(it => if not it.entries.has(entry) { it.entries.push(entry) })

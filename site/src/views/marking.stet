@@ -23,7 +23,7 @@ pub view MyServers() {
       chosen={my_servers.entries.map(as_option)}
       options={@offered.map(as_option)}
       on.search={@search = value}
-      on.change={my_servers.set_entries(value.map(option => option.value))}
+      on.change={choose(value)}
     >
       view chip(entry) {
         {entry.label}
@@ -36,6 +36,12 @@ pub view MyServers() {
     </p>
     if desk.border == desk.journey.hops.size { <MarkDomain/> }
   </section>
+}
+
+fn choose(options: [Option]) {
+  if not my_servers.set_entries(options.map(option => option.value)) {
+    toasts.show("That looks like headers, so it wasn't added to your servers.")
+  }
 }
 
 // Offers to mark the domain that the message ended up in.
