@@ -63,3 +63,11 @@ test "wherever headers are pasted, whole or in part, the list of servers stays a
     }
   }
 }
+
+test "headers that were mended by hand can be brought back after Clear" {
+  tab = open_tab("/")
+  tab.type("Paste raw headers", "Received: by mended")
+  tab.click("Clear")
+  tab.click("Undo")
+  expect tab.value("Paste raw headers") == "Received: by mended"
+}
