@@ -71,3 +71,24 @@ test "headers that were mended by hand can be brought back after Clear" {
   tab.click("Undo")
   expect tab.value("Paste raw headers") == "Received: by mended"
 }
+
+test "whatever replaces what she typed can be undone" {
+  tab = open_tab("/")
+  way = each("Clear", "The wrong clock", "Undo", "paste", "file")
+  if way == "Undo" {
+    tab.click("The late invoice")
+    tab.paste("Paste raw headers", Sample.clock.headers)
+  }
+
+  tab.type("Paste raw headers", "half mended")
+  tab.add_file("late.eml", "message/rfc822", Sample.clock.headers.bytes)
+  match way {
+    "paste" => tab.paste("Paste raw headers", Sample.clock.headers)
+    "file" => tab.drop_files(css(".drop-zone"), ["late.eml"])
+    else => tab.click(way)
+  }
+
+  expect tab.value("Paste raw headers") != "half mended"
+  tab.click("Undo")
+  expect tab.value("Paste raw headers") == "half mended" and not tab.is_visible("Undo")
+}
