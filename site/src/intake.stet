@@ -32,11 +32,4 @@ pub action open(files: List<File>) {
   }
 }
 
-action replace_message(text: Text) {
-  overlap if running
-
-  previous = copy desk.pasted
-  desk.load(without_long_body(text))
-  if previous.is_blank() or previous == desk.pasted { return }
-  if await toasts.show_with_button("Replaced the previous headers", "Undo") { desk.load(previous) }
-}
+fn replace_message(text: Str) { desk.load(without_long_body(text)) }
