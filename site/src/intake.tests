@@ -92,3 +92,11 @@ test "whatever replaces what she typed can be undone" {
   tab.click("Undo")
   expect tab.value("Paste raw headers") == "half mended" and not tab.is_visible("Undo")
 }
+
+test "a message on one line that starts with another field isn't said to have no Received lines" {
+  tab = open_tab("/")
+  tab.click("The late invoice")
+  tab.paste("Copy report", "Return-Path: <a@b> Received: from a by b From: a@b")
+  expect tab.count(css(".hop")) == 0 and tab.count(css(".inbox .alert")) == 1
+  expect tab.has_text(css(".inbox .alert"), "1 Received line was left out")
+}
