@@ -100,3 +100,22 @@ test "a message on one line that starts with another field isn't said to have no
   expect tab.count(css(".hop")) == 0 and tab.count(css(".inbox .alert")) == 1
   expect tab.has_text(css(".inbox .alert"), "1 Received line was left out")
 }
+
+test "however a message comes in, each of its Received lines is drawn or warned of" {
+  tab = open_tab("/")
+  between = each("\n", " ")
+  text = "Return-Path: <a@b>\n{Sample.clock.headers}".replace("\n", between)
+  tab.add_file("late.eml", "message/rfc822", text.bytes)
+  match each("field", "page", "file") {
+    "field" => tab.paste("Paste raw headers", text)
+    "page" => tab.paste("The late invoice", text)
+    else => tab.drop_files(css(".drop-zone"), ["late.eml"])
+  }
+
+  warnings = tab.texts(css(".inbox .alert")).map(it => Text(it.cut(',').0))
+  if between == " " {
+    expect warnings == ["4 Received lines were left out"]
+  } else {
+    expect warnings.is_empty() and tab.count(css(".hop")) == 4
+  }
+}
