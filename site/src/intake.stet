@@ -9,9 +9,9 @@ const most_file_bytes = 1_000_000
 // A whole message replaces the one before it, or the two would read as one journey. Anything less
 // that's pasted into a field is an ordinary edit.
 pub fn paste(event: TextEvent) {
-  fields = read_headers(event.text).fields
-  is_edit = event.in_text_field and not fields.any(field => field.name == "from")
-  if fields.is_empty() or is_edit { return }
+  headers = read_headers(event.text)
+  is_edit = event.in_text_field and not headers.fields.any(field => field.name == "from")
+  if headers.is_empty() or is_edit { return }
   event.prevent_default()
   replace_message(event.text)
 }
@@ -22,7 +22,7 @@ pub action open(files: List<File>) {
   file = files.first() else return
   bytes = await Files.read_bytes(Files.slice(file, 0, most_file_bytes))
   text = bytes?.utf8_lossy() else ""
-  if read_headers(text).fields.is_empty() {
+  if read_headers(text).is_empty() {
     toasts.show(
       "No Received lines could be read from {Files.name(file)}. Try an .eml or text file.",
       kind: :error,

@@ -29,6 +29,8 @@ pub fn read_headers(pasted: Str) -> Headers {
   Headers { fields, stray_lines: find_strays(lines, fields) }
 }
 
+pub fn Headers.is_empty(self) -> Bool { @fields.is_empty() and @stray_lines.is_empty() }
+
 pub fn Headers.has_stray_above(self, field: Field) -> Bool {
   @stray_lines.any(line => line < field.first_line)
 }
