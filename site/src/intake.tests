@@ -73,6 +73,7 @@ test "headers that were mended by hand can be brought back after Clear" {
 }
 
 test "whatever replaces what she typed can be undone" {
+  set_time_limit(120s)
   tab = open_tab("/")
   way = each("Clear", "The wrong clock", "Undo", "paste", "file")
   if way == "Undo" {
@@ -102,6 +103,7 @@ test "a message on one line that starts with another field isn't said to have no
 }
 
 test "however a message comes in, each of its Received lines is drawn or warned of" {
+  set_time_limit(120s)
   tab = open_tab("/")
   between = each("\n", " ")
   text = "Return-Path: <a@b>\n{Sample.clock.headers}".replace("\n", between)

@@ -50,7 +50,7 @@ pub fn last_break(hops: [Hop], marks: [Mark]) -> Size? {
 
 // Says whether a hop got the message from its own machine, its own network or a marked server.
 fn vouches(hop: Hop, marks: [Mark]) -> Bool {
-  spec is_sound = is_intact(hop) and not is_from_stranger(hop, marks)
+  spec is_sound = hop.flaw is none and not (hop.is_below_stray or is_from_stranger(hop, marks))
   spec has_no_address = hop.sender is some(sender) and sender.address is none
   claim if not has_no_address { result == is_sound }
   claim if has_no_address {
