@@ -6,6 +6,21 @@ pub fn hops_from(values: List<Text>) -> List<Hop> {
   read_hops(read_headers(values.reversed().map(value => "Received: {value}").join("\n")))
 }
 
+// A message goes from its sender's server to our gateway, and then to our mailbox. The times are in
+// that order, and a bare one is on 5 January 2027 in UTC.
+pub fn three_hops(sent: Str, accepted: Str, delivered: Str) -> Text {
+  """
+    Received: from mx.ours.example (mx.ours.example [10.0.0.4]) by box.ours.example; {in_full(delivered)}
+    Received: from out.sender.example (out.sender.example [93.184.216.34]) by mx.ours.example; {in_full(accepted)}
+    Received: from pc (pc.sender.example [192.168.1.5]) by out.sender.example; {in_full(sent)}
+    From: a@sender.example
+    """
+}
+
+fn in_full(time: Str) -> Text {
+  if time.has(' ') { time } else { "5 Jan 2027 {time} +0000" }
+}
+
 // These are the ways in which servers record a sender whose address has no name of ours.
 pub fn from_clauses(greeting: Str, address: Str) -> List<Text> {
   [

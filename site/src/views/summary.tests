@@ -1,4 +1,5 @@
 import test_tabs { css, open_tab }
+import ../rules/fixtures { three_hops }
 
 with test_tabs
 
@@ -72,4 +73,15 @@ test "once its hops are verified, a delay that the sender's date had canceled is
   expect tab.texts(css("#verdict")) == ["It waited 58m between a and b."]
   expect tab.texts(css(".summary dd")) == ["58m", "58m", "1", "0", "2 of 2"]
   expect tab.has_text(css(".gap.kind-delay"), "An unverified time contradicts all of this delay")
+}
+
+test "the report warns of a line that a stray blank cut off, as the page does" {
+  tab = open_tab("/")
+  whole = three_hops("01:00:00", "10:00:00", each("10:00:02", "13:00:00"))
+  tab.paste("Paste raw headers", whole.replace("Received: from pc", "\nReceived: from pc"))
+  tab.click("Mark ours.example as mine")
+  tab.click("Copy report")
+  expect tab.count(css(".hop")) == 2
+  expect tab.has_text(css(".inbox .alert"), "1 Received line was left out, starting at line 4.")
+  expect tab.copied()?.contains("1 Received line was left out, starting at line 4.") == true
 }
