@@ -122,6 +122,27 @@ test "a paste that's cut short anywhere still gives a report of each hop" {
   }
 }
 
+test "however a paste is mangled, its report lists each Received line or counts it above the hops" (
+  stops: List<Stop>,
+  picks: List<u8>,
+) {
+  var pasted = ""
+  for i, line in headers_for(stops) {
+    pasted += line + ["\n", "\n", "\n\n", " ", "\n "][Int(picks.get(i) else 0) % 5]
+  }
+
+  var listed = 0, left_out = 0
+  for line in write_report(read_journey(pasted, [])).lines() {
+    if line.starts_with("{listed + 1}. ") { listed += 1 }
+    if line.words_n(3) is [count, "Received", _] {
+      left_out += count.to_int() else panic("the warning has no number")
+      expect listed == 0 and left_out > 0
+    }
+  }
+
+  expect listed + left_out == stops.size
+}
+
 test "what a sender puts after the gateway's name can't invent a delay between our servers" {
   ending = each(
     "; 5 Jan 2027 10:00 +0000\nX+A: ; 5 Jan 2027 01:00 +0000",
