@@ -1,4 +1,4 @@
-// Says in words what each wait and each handoff means.
+// Says in words what each wait, each handoff and each fault in a paste means.
 import addr { Addr }
 import ./handoff { compare }
 import ./hop { Flaw, Hop }
@@ -19,6 +19,13 @@ pub table flaw_title(flaw: Flaw) -> Str {
 pub table explain_flaw(flaw: Flaw) -> Text {
   :run_on    => run_on_remark
   :ambiguous => ambiguous_remark
+}
+
+// Returns none if no Received line was left out.
+pub fn warn_of_strays(lines: [Int]) -> Text? {
+  first = try lines.first()
+  "{lines.size.with_noun("Received line was", "Received lines were")} left out, starting at line {first}. "
+    + "Headers end at a blank line, and each field has to begin a line, with no indent."
 }
 
 pub table title(kind: Kind) -> Str {

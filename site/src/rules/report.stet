@@ -1,6 +1,6 @@
 // Writes the findings as plain text, for a ticket. Its times are in UTC, like most servers' logs.
 import ./journey { Journey }
-import ./remarks { explain_flaw, explain_handoff, explain_wait, flaw_title, title }
+import ./remarks { explain_flaw, explain_handoff, explain_wait, flaw_title, title, warn_of_strays }
 import ./stamp { Reading }
 import ./verdict { judge }
 import ./waits { Wait }
@@ -9,6 +9,7 @@ import ./wording { clock, day, length, signed_length }
 pub fn write_report(journey: Journey) -> Text {
   verdict = judge(journey)
   var lines: List<Text> = [verdict.headline, verdict.detail, ""]
+  if warn_of_strays(journey.stray_lines) is some(warning) { lines.push("{warning}\n") }
   lines.append(origin_lines(journey))
   for index in 0..journey.hops.size { lines.append(hop_lines(journey, index)) }
   if journey.overall is some(overall) { lines.push("\nOverall: {length(overall)}") }

@@ -1,6 +1,7 @@
 import uploads
 import ../desk
 import ../intake
+import ../rules/remarks { warn_of_strays }
 
 pub view Inbox() {
   <section class="panel stack inbox">
@@ -19,12 +20,8 @@ pub view Inbox() {
       </button>
     </header>
     <desk.HeadersField/>
-    if desk.journey.stray_lines.first() is some(line) {
-      count = desk.journey.stray_lines.size
-      <p class="alert warning" role="alert">
-        "{count.with_noun("Received line was", "Received lines were")} left out, starting at line {line}. "
-        "Headers end at a blank line, and each field has to begin a line, with no indent."
-      </p>
+    if warn_of_strays(desk.journey.stray_lines) is some(warning) {
+      <p class="alert warning" role="alert">{warning}</p>
     } else if desk.journey.hops.is_empty() and not desk.pasted.is_blank() {
       <p class="alert warning" role="alert">
         "There are no Received lines here. Copy the full headers from the recipient's message, "
