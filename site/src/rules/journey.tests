@@ -1,5 +1,5 @@
 import ../samples { Sample }
-import ./fixtures { from_clauses, hostile_greeting }
+import ./fixtures { from_clauses, hostile_greeting, three_hops }
 import ./headers { without_long_body }
 import ./report { write_report }
 
@@ -197,3 +197,14 @@ test "no header can break a line of the report, or turn one around" {
 }
 
 expect read_journey("Received: by a\nSubject: \u{200f}a\té", []).origin.subject == "a é"
+
+test "Sendmail's version doesn't leave our gateway shaded" {
+  var lines = three_hops("09:59:58", "10:00:00", "10:00:02").lines().map(line => Text(line))
+  lines[0] = "Received: (from root@localhost) by box.ours.example (8.17.1.9/8.17.1.9/Submit) id 2; "
+    + "5 Jan 2027 10:00:02 +0000"
+  journey = read_journey(lines.join("\n"), [Mark.domain("ours.example")])
+  verified = journey.hops[journey.border..]
+  expect verified.map(hop => hop.label()) == ["mx.ours.example", "box.ours.example"]
+  expect verified.map(hop => hop.source())
+    == ["out.sender.example (93.184.216.34)", "a program on the same machine"]
+}
