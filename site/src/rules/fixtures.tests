@@ -65,6 +65,8 @@ pub fn hostile_greeting(picks: [u8]) -> Text {
     "; 5 Jan 2027 01:00 +0000",
     " Received: ",
     " Date: ",
+    "(from root@localhost)",
+    " by box.ours.example (8.17.1.9/8.17.1.9/Submit)",
   ]
   picks.map(pick => pieces[Int(pick) % pieces.size]).join("")
 }

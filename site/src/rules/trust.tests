@@ -48,6 +48,36 @@ test "steps inside one machine don't break the chain" {
   expect border([theirs, gateway, step], ["mx.ours.example"]) == 1
 }
 
+test "a local step of any Sendmail vouches, and names no address" (
+  program: (u8, u8, u8?),
+  settings: (u8, u8, u8?),
+) {
+  versions = [program, settings].map(it => "8.{it.0}.{it.1}{it.2.map(n => ".{n}") else ""}")
+  for start in ["", "(from root@localhost) ", "from localhost (localhost) "] {
+    for build in ["", "/Submit", "/Debian-2+deb12u2", "/SUSE Linux 0.8"] {
+      step = "{start}by box.ours.example ({versions.join("/")}{build}) id 2 for me@ours.example"
+      expect border([theirs, gateway, step], ["ours.example"]) == 1
+      expect hops_from([step])[0].other_addresses().is_empty()
+    }
+  }
+}
+
+test "a stranger whose address looks like Sendmail's version still breaks the chain" {
+  line = each(
+    "from a (unknown [8.17.1.9]) by mx.ours.example (8.17.1.9/8.17.1.9)",
+    "from a by b (8.17.1.9/8.17.1.9) by mx.ours.example",
+    "(from root@8.17.1.9) by mx.ours.example (8.17.1.9/8.17.1.9/Submit)",
+    "from localhost by mx.ours.example (8.17.1.9)",
+    "from localhost by mx.ours.example (8.17.1.9/8025)",
+    "from localhost by mx.ours.example (8.17.1.9 via proxy/8.1)",
+    "from localhost by mx.ours.example (93.184.216.66/8.17.1.9)",
+    "from localhost by mx.ours.example (8.17.1.9/8.17.1.9/8.8.8.8)",
+    "from localhost by mx.ours.example (8.17.1.9/8.17.1.9) (client 8.17.1.9)",
+    "by mx.ours.example from localhost by b (8.17.1.9/8.17.1.9 (8.17.1.9)",
+  )
+  expect border([forged, line], ["ours.example"]) == 1
+}
+
 test "a message that left and came back is verified only from its return" {
   left = "from pc ([10.0.0.9]) by mx.ours.example"
   list = "from mx.ours.example (mx.ours.example [198.51.100.2]) by out.theirs.example"
@@ -90,7 +120,7 @@ test "a receiver's own public address and version don't break the chain" {
 }
 
 test "no greeting gets a stranger's line verified, in any server's style" (picks: List<u8>) {
-  for address in ["93.184.216.66", "2606:2800:220::66"] {
+  for address in ["93.184.216.66", "8.17.1.9", "2606:2800:220::66"] {
     for clause in from_clauses(hostile_greeting(picks), address) {
       line = "{clause} by mx.ours.example (10.0.0.2); 5 Jan 2027 10:00 +0000"
       expect 1 <= border([forged, line, mailbox], ["ours.example"]) <= 2
