@@ -18,11 +18,24 @@ pub fn find_sightings(value: Str) -> List<Sighting> {
 
   line = value.lower_ascii()
   words = split_words(line)
-  before_by = sightings_among(line, words[..last_by(line, words)])
+  by_index = last_by(line, words)
+  before_by = sightings_among(line, words[..by_index])
 
   // The rest is the receiver's account of itself, with its own address, or a version like 14.3.1.2.
   if line.starts_with("from") and not before_by.is_empty() { return before_by }
-  sightings_among(line, words)
+  receiver = words.get(by_index + 1) else return before_by
+  versions = sendmail_versions(line, receiver)
+  before_by + sightings_among(line, words[by_index..].filter(word => not versions.has(word.start)))
+}
+
+// Sendmail follows its name with the versions of its program and its settings, as in
+// "by mx (8.17.1.9/8.17.1.9/Submit)". Returns where they start. One alone could be an address.
+fn sendmail_versions(line: Str, receiver: Word) -> List<Int> {
+  comment = line[receiver.end..].strip_prefix(" (") else return []
+  (program, some(rest)) = comment.cut(' ').0.cut('/') else return []
+  if not (program.starts_with("8.") and rest.starts_with("8.")) { return [] }
+  start = line.size - comment.size
+  [start, start + program.size + 1]
 }
 
 // Says whether the line has nothing between "from" and "by" but one name. Anything more might be an
