@@ -2,6 +2,7 @@ import ../samples { Sample }
 import ./fixtures { from_clauses, hostile_greeting, three_hops }
 import ./headers { without_long_body }
 import ./report { write_report }
+import ./verdict { judge }
 
 // This is midnight UTC on 5 January 2027.
 const midnight = 1_799_107_200
@@ -207,4 +208,17 @@ test "Sendmail's version doesn't leave our gateway shaded" {
   expect verified.map(hop => hop.label()) == ["mx.ours.example", "box.ours.example"]
   expect verified.map(hop => hop.source())
     == ["out.sender.example (93.184.216.34)", "a program on the same machine"]
+}
+
+test "a simscan line doesn't leave our gateway shaded" {
+  (ending, seconds) = each(("", none), ("; 5 Jan 2027 10:00:01 +0000", some(36_001)))
+  scan = "Received: by simscan 1.4.0 ppid: 1234, pid: 1235, t: 0.1234s "
+    + "scanners: attach: 1.4.0 clamav: 0.103.8/m:62{ending}"
+  pasted = three_hops("09:59:58", "10:00:00", "10:00:02")
+    .replace("Received: from out", "{scan}\nReceived: from out")
+  journey = read_journey(pasted, [Mark.domain("ours.example")])
+  expect (journey.hops.size, journey.border) == (4, 1)
+  expect journey.hops.all(hop => hop.flaw is none)
+  expect journey.hops[2].time.instant().map(instant => instant - midnight) == seconds
+  expect judge(journey).outcome == :prompt
 }
