@@ -67,6 +67,7 @@ pub fn hostile_greeting(picks: [u8]) -> Text {
     " Date: ",
     "(from root@localhost)",
     " by box.ours.example (8.17.1.9/8.17.1.9/Submit)",
+    "by simscan 1.4.0 ppid: 1, pid: 2, t: 0.1s scanners: clamav: ",
   ]
   picks.map(pick => pieces[Int(pick) % pieces.size]).join("")
 }

@@ -78,6 +78,35 @@ test "a stranger whose address looks like Sendmail's version still breaks the ch
   expect border([forged, line], ["ours.example"]) == 1
 }
 
+test "a simscan step vouches, whichever scanners it lists" (pid: u32, picks: List<u8>) {
+  scanners = [
+    " attach: 1.4.0", " regex: 1.4.0", " clamav: 0.103.8/m:62/d:26800", " trophie: 7.0-1/2",
+    " spam: 3.4.6", " dspam: 3.10.2",
+  ]
+  listed = picks.map(pick => scanners[Int(pick) % scanners.size]).join("")
+  for ending in ["", " scanners:none", " scanners:{listed}", "\n\tscanners:{listed}"] {
+    for time in ["", "; 5 Jan 2027 10:00 +0000"] {
+      step = "by simscan 1.4.0 ppid: {pid}, pid: {pid}, t: 0.{pid}s{ending}{time}"
+      expect border([theirs, gateway, step, mailbox], ["ours.example"]) == 1
+      expect hops_from([step])[0].written_time == time.trim_prefix("; ")
+    }
+  }
+}
+
+test "simscan's words excuse no other field, no other server and no stranger" {
+  line = each(
+    "by simscan 1.4.0 ppid: 1, pid: 2, t: 0.1s Date: 5 Jan 2027 01:00 +0000",
+    "by simscan 1.4.0 ppid: 1 scanners: attach: 1.4.0 subject: 1; 5 Jan 2027 01:00 +0000",
+    "by simscan 1.4.0 ppid: 1 scanners: attach: 1.4.0 Spam: no",
+    "by simscan 1.4.0 ppid: 1; 5 Jan 2027 10:00 +0000 spam: no",
+    "by simscan 1.4.0 ppid: 1 Received: by mx.ours.example",
+    "by simscan 1.4.0 ppid: 1, pid: 2 (93.184.216.66)",
+    "by mx.ours.example spam: no",
+    "from localhost by simscan 1.4.0 ppid: 1",
+  )
+  expect border([forged, line, mailbox], ["ours.example"]) == 2
+}
+
 test "a message that left and came back is verified only from its return" {
   left = "from pc ([10.0.0.9]) by mx.ours.example"
   list = "from mx.ours.example (mx.ours.example [198.51.100.2]) by out.theirs.example"
