@@ -7,6 +7,10 @@ const delimiters = ascii_set("()];")
 const field_name_bytes = ascii_set_where(c => c is 'a'..='z' | '0'..='9' | '-' | '_')
 const most_words_in_time = 8
 
+const simscan_labels: List<Text> = [
+  "ppid:", "pid:", "t:", "scanners:", "attach:", "regex:", "clamav:", "trophie:", "spam:", "dspam:",
+]
+
 // A token is a word, a semicolon, or what's inside a pair of parentheses.
 pub data Token { text: Text, is_comment: Bool, start: Size }
 
@@ -20,7 +24,11 @@ pub fn own_part(value: Str) -> Str {
 
   line = value[..value.lower_ascii().bytes.find_bytes("received:") else value.size]
   tokens = tokenize(line)
+
+  // simscan's labels look like fields. A greeting can imitate them, but can't begin the line.
+  labels_end = if line.starts_with("by simscan ") { line.cut(';').0.size } else { 0 }
   for i, token in tokens {
+    if token.start < labels_end and simscan_labels.has(token.text) { continue }
     is_greeting = i > 0 and tokens[i - 1].is_word("from")
     if token.is_field_name() and not is_greeting { return line[..token.start] }
   }
