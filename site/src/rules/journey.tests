@@ -132,8 +132,9 @@ test "however a paste is mangled, its report lists each Received line or counts 
     pasted += line + ["\n", "\n", "\n\n", " ", "\n "][Int(picks.get(i) else 0) % 5]
   }
 
+  // The verdict takes the first two lines, and may give the number too.
   var listed = 0, left_out = 0
-  for line in write_report(read_journey(pasted, [])).lines() {
+  for line in write_report(read_journey(pasted, [])).lines()[2..] {
     if line.starts_with("{listed + 1}. ") { listed += 1 }
     if line.words_n(3) is [count, "Received", _] {
       left_out += count.to_int() else panic("the warning has no number")

@@ -24,8 +24,12 @@ pub table explain_flaw(flaw: Flaw) -> Text {
 // Returns none if no Received line was left out.
 pub fn warn_of_strays(lines: [Int]) -> Text? {
   first = try lines.first()
-  "{lines.size.with_noun("Received line was", "Received lines were")} left out, starting at line {first}. "
+  "{left_out(lines.size)}, starting at line {first}. "
     + "Headers end at a blank line, and each field has to begin a line, with no indent."
+}
+
+pub fn left_out(count: Int) -> Text {
+  "{count.with_noun("Received line was", "Received lines were")} left out"
 }
 
 pub table title(kind: Kind) -> Str {

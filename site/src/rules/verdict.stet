@@ -1,6 +1,6 @@
 // Answers the help desk's question: where did the message wait, and whose fault was that?
 import ./journey { Journey }
-import ./remarks { dispute }
+import ./remarks { dispute, left_out }
 import ./waits { Wait, least_delay, senders_date }
 import ./wording { length }
 
@@ -25,6 +25,13 @@ pub fn judge(journey: Journey) -> Verdict {
     not journey.waits.is_empty()
       and -60 < (journey.head_start?.seconds else 0) < 60
       and every wait in journey.waits { -60 < wait.seconds < 60 }
+  }
+
+  // Nor is it told so when a delay could lie in a part of the journey that wasn't timed or read.
+  claim if result.outcome == :prompt {
+    journey.stray_lines.is_empty() and every i, hop in journey.hops {
+      if i == 0 or i == journey.hops.size - 1 { hop.time is :readable(_) }
+    }
   }
 
   delays = journey.every_wait().filter(is_delay)
@@ -70,11 +77,35 @@ fn without_delay(journey: Journey) -> Verdict {
     }
   }
 
+  reasons = blind_spots(journey)
+  if not reasons.is_empty() {
+    return Verdict {
+      outcome: :unknown,
+      headline: "The headers can't rule out a delay.",
+      detail: reasons.join(" "),
+    }
+  }
+
   Verdict {
     outcome: :prompt,
     headline: "The headers show no delay.",
     detail: "Every wait that can be measured is under a minute.",
   }
+}
+
+// An untimed hop in the middle hides nothing, since the wait is measured across it.
+fn blind_spots(journey: Journey) -> List<Text> {
+  var reasons = List<Text>()
+  if journey.hops.first() is some(hop) and hop.time is not :readable(_) {
+    reasons.push("The first hop, {hop.label()}, has no readable time.")
+  }
+
+  if journey.hops.last() is some(hop) and hop.time is not :readable(_) {
+    reasons.push("The last hop, {hop.label()}, has no readable time.")
+  }
+
+  if not journey.stray_lines.is_empty() { reasons.push("{left_out(journey.stray_lines.size)}.") }
+  reasons
 }
 
 fn blame(wait: Wait, border: Int, hop_count: Int) -> Text {

@@ -1,3 +1,4 @@
+import ./fixtures { three_hops }
 import ./journey { read_journey }
 import ./marks { Mark }
 
@@ -10,6 +11,8 @@ fn journey_at(times: List<Text>, sent: Str = "?", border: Int = 0) -> Journey {
 
   read_journey(pasted, [Mark.domain("s{border + 1}")])
 }
+
+fn ours(pasted: Str) -> Journey { read_journey(pasted, [Mark.domain("ours.example")]) }
 
 test "the longest real delay is named, and not the longest wait" {
   journey = journey_at(["01:00", "09:00", "01:00", "01:10", "01:40"])
@@ -76,3 +79,42 @@ test "the sender's date can't cancel a delay between verified hops, but the verd
 
 expect judge(journey_at(["01:00:01", "01:00:00", "01:00:59"])).outcome == :prompt
 expect judge(journey_at(["01:00", "?"])).outcome == :unknown
+
+test "a delay can't be ruled out when the last hop is untimed, but can when a middle one is" {
+  expect judge(ours(three_hops("01:00:00", "01:00:02", "5 Jan 2027 10:00:02"))) == Verdict {
+    outcome: :unknown,
+    headline: "The headers can't rule out a delay.",
+    detail: "The last hop, box.ours.example, has no readable time.",
+  }
+
+  expect judge(ours(three_hops("10:00:00", "5 Jan 2027 01:00:02", "10:00:02"))).outcome == :prompt
+}
+
+test "each reason that a delay can't be ruled out is given, whatever the sender's date" {
+  (first, middle, last) = (each("01:00", "?"), each("01:00", "?"), each("01:00", "?"))
+  var journey = journey_at([first, "01:00", middle, "01:00", last], sent: each("01:00", "?"))
+  var reasons = List<Text>()
+  if first == "?" { reasons.push("The first hop, s1, has no readable time.") }
+  if last == "?" { reasons.push("The last hop, s5, has no readable time.") }
+  if each(false, true) {
+    journey.stray_lines = [8, 9]
+    reasons.push("2 Received lines were left out.")
+  }
+
+  verdict = judge(journey)
+  if reasons.is_empty() {
+    expect verdict.outcome == :prompt
+  } else {
+    expect verdict.outcome == :unknown and verdict.detail == reasons.join(" ")
+  }
+}
+
+test "untimed ends and a line left out change no other verdict" {
+  (time, headline) = each(
+    ("03:00", "It waited 1h between s2 and s3."),
+    ("01:00", "The clocks disagree, so no delay is certain."),
+    ("?", "There's no wait between servers to measure."),
+  )
+  journey = Journey { ..journey_at(["?", "02:00", time, "?"]), stray_lines: [8] }
+  expect judge(journey).headline == headline
+}

@@ -77,11 +77,17 @@ test "once its hops are verified, a delay that the sender's date had canceled is
 
 test "the report warns of a line that a stray blank cut off, as the page does" {
   tab = open_tab("/")
-  whole = three_hops("01:00:00", "10:00:00", each("10:00:02", "13:00:00"))
+  (delivered, postmark, headline) = each(
+    ("10:00:02", "Not timed", "The headers can't rule out a delay."),
+    ("13:00:00", "Delayed", "It waited 3h between mx.ours.example and box.ours.example."),
+  )
+  whole = three_hops("01:00:00", "10:00:00", delivered)
   tab.paste("Paste raw headers", whole.replace("Received: from pc", "\nReceived: from pc"))
   tab.click("Mark ours.example as mine")
   tab.click("Copy report")
   expect tab.count(css(".hop")) == 2
   expect tab.has_text(css(".inbox .alert"), "1 Received line was left out, starting at line 4.")
   expect tab.copied()?.contains("1 Received line was left out, starting at line 4.") == true
+  expect tab.texts(css(".postmark span, #verdict")) == [postmark, headline]
+  expect tab.copied()?.starts_with(headline) == true
 }
