@@ -8,7 +8,7 @@ import ./sightings { misses_no_address }
 import ./stamp { Reading, read_time }
 import ./trust { find_border, is_from_stranger }
 import ./waits {
-  Wait, are_in_step, head_start, is_weighed, measure, overall, run_forward, senders_date,
+  Wait, are_in_step, counts_in_full, head_start, is_weighed, measure, overall, run_forward, senders_date,
 }
 
 // The sender wrote all of this. Its date isn't a hop's, so it's no part of the overall difference.
@@ -63,7 +63,7 @@ pub fn read_journey(pasted: Str, marks: [Mark]) -> Journey {
   // Whatever a sender writes, it can't hide a delay between verified hops whose clocks agree.
   claim if run_forward(hop_times, result.border) {
     every wait in result.waits {
-      if wait.from >= result.border { wait.real == wait.seconds }
+      if wait.from >= result.border { counts_in_full(wait) }
     }
   }
 

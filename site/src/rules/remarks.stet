@@ -2,7 +2,7 @@
 import addr { Addr }
 import ./handoff { compare }
 import ./hop { Flaw, Hop }
-import ./waits { Kind, Wait, senders_date }
+import ./waits { Kind, Wait, longest_delay, senders_date }
 import ./wording { length }
 
 const run_on_remark = "Only the start of it was read, and it can't be verified. "
@@ -10,6 +10,9 @@ const run_on_remark = "Only the start of it was read, and it can't be verified. 
 
 const ambiguous_remark =
   "The sender may have supplied its name or its time, so it can't be verified."
+
+pub const too_long_remark =
+  "A wait of over {longest_delay / 86_400} days is too long to believe, so a clock is probably wrong."
 
 pub table flaw_title(flaw: Flaw) -> Str {
   :run_on    => "Another field runs into this line"
@@ -48,6 +51,7 @@ pub fn explain_wait(wait: Wait) -> Text {
 fn meaning(wait: Wait) -> Text? {
   match wait.kind() {
     :disagreement => "It seems to arrive before it left, so one of the two clocks is wrong."
+    :doubtful if wait.is_too_long => too_long_remark
     :doubtful => "Time runs backward elsewhere on the way, by enough to explain this."
     :delay if wait.real < wait.seconds => "At least {length(wait.real)} of this is real. The other {length(wait.seconds - wait.real)} may be a wrong clock."
     :delay => "The message seems to have spent this long waiting to be passed on."

@@ -1,6 +1,6 @@
 // Answers the help desk's question: where did the message wait, and whose fault was that?
 import ./journey { Journey }
-import ./remarks { dispute, left_out }
+import ./remarks { dispute, left_out, too_long_remark }
 import ./waits { Wait, least_delay, senders_date }
 import ./wording { length }
 
@@ -73,7 +73,7 @@ fn without_delay(journey: Journey) -> Verdict {
     return Verdict {
       outcome: :clocks,
       headline: "The clocks disagree, so no delay is certain.",
-      detail: "Time runs backward on the way, so at least one clock is wrong.",
+      detail: clock_faults(journey.every_wait()).join(" "),
     }
   }
 
@@ -91,6 +91,16 @@ fn without_delay(journey: Journey) -> Verdict {
     headline: "The headers show no delay.",
     detail: "Every wait that can be measured is under a minute.",
   }
+}
+
+fn clock_faults(waits: [Wait]) -> List<Text> {
+  var faults = List<Text>()
+  if waits.any(wait => wait.kind() == :disagreement) {
+    faults.push("Time runs backward on the way, so at least one clock is wrong.")
+  }
+
+  if waits.any(wait => wait.is_too_long) { faults.push(too_long_remark) }
+  faults
 }
 
 // An untimed hop in the middle hides nothing, since the wait is measured across it.

@@ -1,6 +1,9 @@
 import ./fixtures { three_hops }
 import ./journey { read_journey }
 import ./marks { Mark }
+import ./report { write_report }
+
+const unset_clock = "1 Jan 1970 00:00:10 +0000"
 
 // The servers are named s1, s2 and so on, and the one at `border` is marked.
 fn journey_at(times: List<Text>, sent: Str = "?", border: Int = 0) -> Journey {
@@ -117,4 +120,48 @@ test "untimed ends and a line left out change no other verdict" {
   )
   journey = Journey { ..journey_at(["?", "02:00", time, "?"]), stray_lines: [8] }
   expect judge(journey).headline == headline
+}
+
+test "90 days is a delay, and a second more is a clock" {
+  longest = ours(three_hops("7 Oct 2026 10:00:00 +0000", "10:00:00", "10:00:02"))
+  expect judge(longest).headline == "It waited 90d between out.sender.example and mx.ours.example."
+  longer = ours(three_hops("7 Oct 2026 09:59:59 +0000", "10:00:00", "10:00:02"))
+  expect judge(longer).outcome == :clocks and judge(longer).detail.contains("too long to believe")
+  expect write_report(longer).contains("+90d 1s: Probably a clock. A wait of over 90 days is too")
+  expect not write_report(longer).contains("backward")
+}
+
+test "a clock that says 1970 leaves only the delay that its neighbors show" {
+  expect judge(read_journey(three_hops("01:00:00", unset_clock, "10:00:00"), [])).headline
+    == "It waited at least 9h between mx.ours.example and box.ours.example."
+  journey = read_journey(three_hops("10:06:00", unset_clock, "10:00:00"), [])
+  expect judge(journey).outcome == :clocks and journey.overall == -360
+  expect tally(journey).real_delay == 0
+}
+
+test "a date of 1970 is no delay, however many hops are timed" {
+  (time, outcome) = each(("10:00:00", Outcome.clocks), ("?", Outcome.unknown))
+  expect judge(ours("{three_hops("10:00:00", time, time)}\nDate: {unset_clock}")).outcome == outcome
+}
+
+test "time is said to run backward only if it does, and every verdict is explained" (
+  picks: [u8; 4],
+) {
+  in_order = [
+    unset_clock,
+    "7 Oct 2026 09:59:59 +0000",
+    "5 Jan 2027 09:59 +0000",
+    "5 Jan 2027 10:00 +0000",
+    "1 Jan 2038 00:00 +0000",
+  ]
+  ranks = picks.map(pick => Int(pick) % in_order.size)
+  times = ranks.map(rank => in_order[rank])
+  pasted = "{three_hops(times[1], times[2], times[3])}\nDate: {times[0]}"
+  runs_backward = ranks != ranks.sorted()
+  for journey in [ours(pasted), read_journey(pasted, [])] {
+    verdict = judge(journey)
+    expect not verdict.detail.is_empty()
+    expect runs_backward or not write_report(journey).contains("backward")
+    if verdict.outcome == :clocks { expect verdict.detail.contains("backward") == runs_backward }
+  }
 }

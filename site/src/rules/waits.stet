@@ -5,6 +5,9 @@ import ./stamp { Instant }
 // A wait counts as a delay from this many seconds.
 pub const least_delay = 60
 
+// No queue keeps a message for more seconds than this, so a longer wait is a wrong clock.
+pub const longest_delay = 90 * 86_400
+
 // Clocks that are merely neglected are seldom more seconds apart than this.
 const ordinary_drift = 300
 
@@ -14,7 +17,15 @@ pub const senders_date = -1
 // A wait runs from one hop that has a time to the next. `real` is how many of its seconds no other
 // clock contradicts. Between verified hops only verified clocks count, or a sender could hide a
 // delay there, and `disputed` is how many of the real seconds an unverified clock contradicts.
-pub data Wait { from: Int, to: Int, seconds: Int, real: Int, disputed: Int = 0 }
+pub data Wait {
+  from: Int,
+  to: Int,
+  seconds: Int,
+  real: Int,
+  disputed: Int = 0,
+  // What no clock contradicts is too long to believe, so none of it is real.
+  is_too_long: Bool = false,
+}
 
 pub type Kind = prompt | delay | doubtful | disagreement
 
@@ -35,7 +46,7 @@ pub fn measure(times: [Instant?], border: Size = 0, sent: Instant? = none) -> Li
   claim every wait in result { is_weighed(wait, times, border, sent) }
   claim if run_forward(times, border) {
     every wait in result {
-      if wait.from >= border { wait.real == wait.seconds }
+      if wait.from >= border { counts_in_full(wait) }
     }
   }
 
@@ -78,7 +89,7 @@ pub fn measure(times: [Instant?], border: Size = 0, sent: Instant? = none) -> Li
         uncontradicted(start, end, times[border..from], later)
       }
 
-      waits.push(Wait { from, to, seconds: end - start, real, disputed: real - agreed })
+      waits.push(believed(Wait { from, to, seconds: end - start, real, disputed: real - agreed }))
     }
 
     previous = (to, end)
@@ -90,14 +101,19 @@ pub fn measure(times: [Instant?], border: Size = 0, sent: Instant? = none) -> Li
 // Returns the wait from the sender's date to the first hop that has a time.
 pub fn head_start(sent: Instant?, times: [Instant?]) -> Wait? {
   claim if result is some(wait) and sent is some(start) {
-    times[wait.to] is some(end) and is_real(wait.real, start, end, [], times[wait.to + 1..])
+    times[wait.to] is some(end) and has_real_part(wait, start, end, [], times[wait.to + 1..])
   }
 
   start = try sent
   to = try times.find_where(time => time is not none)
   end = try times[to]
   real = uncontradicted(start, end, [], times[to + 1..])
-  Wait { from: senders_date, to, seconds: end - start, real }
+  believed(Wait { from: senders_date, to, seconds: end - start, real })
+}
+
+fn believed(wait: Wait) -> Wait {
+  if wait.real <= longest_delay { return wait }
+  Wait { ..wait, real: 0, disputed: 0, is_too_long: true }
 }
 
 // Returns the last readable time minus the first, or none if there aren't two.
@@ -177,12 +193,35 @@ pub spec fn is_weighed(wait: Wait, times: [Instant?], border: Size, sent: Instan
   if not (0 <= wait.from < wait.to < times.size) { return false }
   (some(start), some(end)) = (times[wait.from], times[wait.to]) else return false
   later = times[wait.to + 1..]
-  if not is_real(wait.real - wait.disputed, start, end, [sent] + times[..wait.from], later) {
-    return false
+  earlier = [sent] + times[..wait.from]
+  if wait.from < border {
+    return wait.disputed == 0 and has_real_part(wait, start, end, earlier, later)
   }
 
-  if wait.from < border { return wait.disputed == 0 }
-  is_real(wait.real, start, end, times[border..wait.from], later)
+  has_real_part(wait, start, end, times[border..wait.from], later)
+    and (wait.is_too_long or is_real(wait.real - wait.disputed, start, end, earlier, later))
+}
+
+// A wait is too long just when more than 90 days of it would be real, and then none of it is.
+spec fn has_real_part(
+  wait: Wait,
+  start: Int,
+  end: Int,
+  earlier: [Instant?],
+  later: [Instant?],
+) -> Bool {
+  if not wait.is_too_long {
+    return wait.real <= 90 * 86_400 and is_real(wait.real, start, end, earlier, later)
+  }
+
+  wait.real == 0 and wait.disputed == 0 and any part: Int {
+    part > 90 * 86_400 and is_real(part, start, end, earlier, later)
+  }
+}
+
+// All of a wait is real, unless it's over 90 days.
+pub spec fn counts_in_full(wait: Wait) -> Bool {
+  wait.real == (if wait.seconds <= 90 * 86_400 { wait.seconds } else { 0 })
 }
 
 // What's real runs from the latest time before the wait to the earliest time after it. A time

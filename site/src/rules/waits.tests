@@ -44,6 +44,21 @@ test "a clock that's years out doesn't hide a delay elsewhere" {
   expect real_parts([4_000_000_000, 0, 9000]) == [0, 9000]
 }
 
+test "none of a wait is real if over 90 days of it would be, whoever timed it" {
+  (limit, border) = (7_776_000, each(0, 1, 2))
+  expect measure([0, limit], border: border)[0].real == limit
+  expect head_start(0, [limit])?.real == limit
+  too_long = Wait { from: 0, to: 1, seconds: limit + 1, real: 0, is_too_long: true }
+  expect measure([0, limit + 1], border: border) == [too_long] and too_long.kind() == :doubtful
+  expect head_start(0, [limit + 1]) == Wait { ..too_long, from: senders_date, to: 0 }
+}
+
+test "an unverified time can't make months between verified hops believable" {
+  expect measure([0, 9_000_000], border: 2, sent: 8_000_000)[0].real == 1_000_000
+  expect measure([0, 9_000_000], border: 0, sent: 8_000_000)
+    == [Wait { from: 0, to: 1, seconds: 9_000_000, real: 0, is_too_long: true }]
+}
+
 test "one wrong clock on the way never adds to the real delay" (
   gaps: List<u16>,
   pick: u8,

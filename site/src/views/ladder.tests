@@ -1,4 +1,5 @@
 import test_tabs { css, open_blank_tab, open_tab }
+import ../rules/fixtures { three_hops }
 
 with test_tabs
 
@@ -32,6 +33,20 @@ test "a wrong time zone isn't shown as a delay" {
   expect tab.texts(css(".meaning strong"))
     == ["Prompt", "Probably a clock", "Clocks disagree", "Prompt"]
   expect tab.has_text(css(".gap.kind-doubtful"), "It's very close to 3 hours")
+}
+
+test "a wait since 1970 is shown in full as a clock, and the real delay heads the page" {
+  tab = open_tab("/")
+  tab.paste("Paste raw headers", three_hops("1 Jan 1970 00:00:10 +0000", "01:00:00", "10:00:00"))
+  tab.click("Mark ours.example as mine")
+  expect tab.texts(css(".gap .amount")) == ["+20823d 59m 50s", "+9h"]
+  expect tab.texts(css(".meaning strong")) == ["Probably a clock", "Delay"]
+  expect tab.has_text(css(".gap.kind-doubtful"), "too long to believe")
+  expect not tab.screen().contains("backward")
+  expect tab.texts(css(".sum strong")) == ["= 20823d 9h 59m 50s"]
+  expect tab.texts(css(".summary dd"))[..2] == ["20823d 9h 59m 50s", "9h"]
+  expect tab.texts(css("#verdict"))
+    == ["It waited 9h between mx.ours.example and box.ours.example."]
 }
 
 test "a hop with no time stays in its place, and the wait reaches across it" {
