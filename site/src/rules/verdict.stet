@@ -34,16 +34,25 @@ pub fn judge(journey: Journey) -> Verdict {
     }
   }
 
+  // The longest delay between verified hops is named, whatever the other waits are.
+  claim every i, own in journey.waits {
+    if is_longest_own_delay(journey, i) {
+      result.headline.contains(account(own, journey))
+        or result.detail.contains(account(own, journey))
+    }
+  }
+
   delays = journey.every_wait().filter(is_delay)
   wait = delays.max_by(it => it.real) else return without_delay(journey)
-  from = if wait.from == senders_date { "the sender" } else { journey.hops[wait.from].label() }
-  Verdict {
-    outcome: :delayed,
-    headline: "It waited {real_length(wait)} between {from} and {journey.hops[wait.to].label()}.",
-    detail: [some(blame(wait, journey.border, journey.hops.size)), dispute(wait)]
-      .filter_map(it => it)
-      .join(" "),
+  var detail = blame(wait, journey.border, journey.hops.size)
+  if dispute(wait) is some(doubt) { detail.add(" {doubt}") }
+
+  own_delays = journey.waits.filter(it => is_delay(it) and it.from >= journey.border)
+  if own_delays.max_by(it => it.real) is some(own) and own != wait {
+    detail.add(" On your own servers, it {account(own, journey)}.")
   }
+
+  Verdict { outcome: :delayed, headline: "It {account(wait, journey)}.", detail }
 }
 
 pub fn tally(journey: Journey) -> Tally {
@@ -141,6 +150,21 @@ fn blame(wait: Wait, border: Int, hop_count: Int) -> Text {
 
 fn is_delay(wait: Wait) -> Bool { wait.kind() == :delay }
 
+fn account(wait: Wait, journey: Journey) -> Text {
+  from = if wait.from == senders_date { "the sender" } else { journey.hops[wait.from].label() }
+  "waited {real_length(wait)} between {from} and {journey.hops[wait.to].label()}"
+}
+
 fn real_length(wait: Wait) -> Text {
   if wait.real < wait.seconds { "at least {length(wait.real)}" } else { length(wait.real) }
+}
+
+// Of two that are equally long, it's the earlier.
+spec fn is_longest_own_delay(journey: Journey, index: Int) -> Bool {
+  wait = journey.waits.get(index) else return false
+  wait.kind() == :delay and wait.from >= journey.border and every i, other in journey.waits {
+    if other.kind() == :delay and other.from >= journey.border {
+      other.real < wait.real or (other.real == wait.real and index <= i)
+    }
+  }
 }

@@ -165,3 +165,28 @@ test "time is said to run backward only if it does, and every verdict is explain
     if verdict.outcome == :clocks { expect verdict.detail.contains("backward") == runs_backward }
   }
 }
+
+test "the longest delay on our servers is added just when the headline names another" (
+  picks: [u8; 5],
+) {
+  // The first is the wait from the sender's date. They're few hours, so that some tie.
+  hours = picks.map(pick => Int(pick) % 3)
+  times = List.filled_by(5, i => "{hours[..=i].sum().zero_pad(2)}:00")
+  for border in 0..=5 {
+    detail = judge(journey_at(times, sent: "00:00", border: border)).detail
+    added = detail.cut_text(" On your own servers, ").1
+    (before, own) = (hours.first_items(border + 1), hours[min(border + 1, 5)..])
+    if own.max() is some(most) and most > 0 and before.any(it => it >= most) {
+      from = border + 1 + (own.find(most) else panic("the longest is one of them"))
+      expect added == "it waited {most}h between s{from} and s{from + 1}."
+    } else {
+      expect added is none
+    }
+  }
+}
+
+test "the delay that's added is chosen and given by its real length" {
+  times: List<Text> = ["10:00", "20:00", "10:30", "10:30", "13:30", "12:30"]
+  expect judge(journey_at(times, sent: "00:00")).detail
+    .ends_with("it waited at least 2h between s4 and s5.")
+}

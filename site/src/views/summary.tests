@@ -91,3 +91,19 @@ test "the report warns of a line that a stray blank cut off, as the page does" {
   expect tab.texts(css(".postmark span, #verdict")) == [postmark, headline]
   expect tab.copied()?.starts_with(headline) == true
 }
+
+test "a backdated message can't keep a delay on our servers out of the verdict" {
+  tab = open_tab("/")
+  undated = three_hops("10:00:00", "10:00:02", "13:00:02")
+  blame = "It may have sat in the sender's outbox, or the sender's clock may be wrong."
+  added = "On your own servers, it waited 3h between mx.ours.example and box.ours.example."
+  tab.paste("Paste raw headers", "{undated}\nDate: 4 Jan 2027 10:00:00 +0000")
+  expect tab.texts(css(".detail")) == [blame]
+  tab.click("Mark ours.example as mine")
+  expect tab.texts(css("#verdict")) == ["It waited 1d between the sender and out.sender.example."]
+  expect tab.texts(css(".detail")) == ["{blame} {added}"]
+  tab.click("Copy report")
+  expect tab.copied()?.contains(added) == true
+  tab.paste("Paste raw headers", undated)
+  expect tab.texts(css(".detail")) == ["That was after it reached your servers."]
+}
