@@ -7,6 +7,7 @@ import ./host { Host, read_host }
 const word_bytes = ascii_set_where(c => c is 'a'..='z' | '0'..='9' | '.' | ':' | '-' | '_')
 const name_bytes = ascii_set_where(c => c is 'a'..='z' | '0'..='9' | '.' | '@' | '-' | '_')
 const port_bytes = ascii_set(":0123456789")
+const version_bytes = ascii_set(".0123456789")
 
 // `lookup` is the name that the receiver found for the address in the DNS.
 pub data Sighting { address: Addr, lookup: Host? }
@@ -31,11 +32,10 @@ pub fn find_sightings(value: Str) -> List<Sighting> {
 // Sendmail follows its name with the versions of its program and its settings, as in
 // "by mx (8.17.1.9/8.17.1.9/Submit)". Returns where they start. One alone could be an address.
 fn sendmail_versions(line: Str, receiver: Word) -> List<Int> {
-  comment = line[receiver.end..].strip_prefix(" (") else return []
-  (program, some(rest)) = comment.cut(' ').0.cut('/') else return []
-  if not (program.starts_with("8.") and rest.starts_with("8.")) { return [] }
-  start = line.size - comment.size
-  [start, start + program.size + 1]
+  if not line[receiver.end..].starts_with(" (8.") { return [] }
+  start = receiver.end + " (".size
+  end = line.bytes.skip(start, version_bytes)
+  if line[end..].starts_with("/8.") { [start, end + 1] } else { [] }
 }
 
 // Says whether the line has nothing between "from" and "by" but one name. Anything more might be an

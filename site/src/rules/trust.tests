@@ -70,6 +70,7 @@ test "a stranger whose address looks like Sendmail's version still breaks the ch
     "from localhost by mx.ours.example (8.17.1.9)",
     "from localhost by mx.ours.example (8.17.1.9/8025)",
     "from localhost by mx.ours.example (8.17.1.9 via proxy/8.1)",
+    "from localhost by mx.ours.example (8.17.1.9)(helo=a/8.17.1)",
     "from localhost by mx.ours.example (93.184.216.66/8.17.1.9)",
     "from localhost by mx.ours.example (8.17.1.9/8.17.1.9/8.8.8.8)",
     "from localhost by mx.ours.example (8.17.1.9/8.17.1.9) (client 8.17.1.9)",
