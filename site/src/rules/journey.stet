@@ -8,7 +8,8 @@ import ./sightings { misses_no_address }
 import ./stamp { Reading, read_time }
 import ./trust { find_border, is_from_stranger }
 import ./waits {
-  Wait, are_in_step, counts_in_full, head_start, is_weighed, measure, overall, run_forward, senders_date,
+  Wait, are_in_step, counts_in_full, head_start, is_weighed, measure, overall, run_forward,
+  senders_date,
 }
 
 // The sender wrote all of this. Its date isn't a hop's, so it's no part of the overall difference.
@@ -67,12 +68,20 @@ pub fn read_journey(pasted: Str, marks: [Mark]) -> Journey {
     }
   }
 
+  // No clock, however wrong, can make a delay of more than 90 days.
+  claim (result.head_start?.real else 0) <= 90 * 86_400
+  claim every wait in result.waits { wait.real <= 90 * 86_400 }
+
   headers = read_headers(pasted)
   origin = read_origin(headers.fields)
   hops = read_hops(headers)
   border = find_border(hops, marks)
   times = hops.map(hop => hop.time.instant())
   proof same_count(hops)
+
+  // The first time is that of the first timed hop, which keeps the proof of the head start quick.
+  prove times.find_where(time => time is not none)
+    == hops.find_where(hop => hop.time is :readable(_))
   Journey {
     origin,
     hops,

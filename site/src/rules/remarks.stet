@@ -11,8 +11,8 @@ const run_on_remark = "Only the start of it was read, and it can't be verified. 
 const ambiguous_remark =
   "The sender may have supplied its name or its time, so it can't be verified."
 
-pub const too_long_remark =
-  "A wait of over {longest_delay / 86_400} days is too long to believe, so a clock is probably wrong."
+pub const too_long_remark = "A wait of over {longest_delay / 86_400} days is too long to believe, "
+  + "so a clock is probably wrong."
 
 pub table flaw_title(flaw: Flaw) -> Str {
   :run_on    => "Another field runs into this line"
