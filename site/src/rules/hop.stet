@@ -57,6 +57,7 @@ fn read_hop(field: Field) -> Hop {
   own = own_part(field.value)
   clauses = split_clauses(own)
   has_sender = clauses.by_keyword.has("from")
+  id = clauses.words("id").first() else ""
   Hop {
     field,
     flaw: find_flaw(field.value, own, clauses.time),
@@ -66,11 +67,17 @@ fn read_hop(field: Field) -> Hop {
     sightings: find_sightings(field.value),
     has_only_greeting: has_only_greeting(field.value),
     protocol: clauses.words("with").join(" "),
-    queue_id: clauses.words("id").first() else "",
+    queue_id: if is_exchange_version(id) { "" } else { id },
     recipient: (clauses.words("for").first() else "").trim_chars(angle_brackets),
     written_time: clauses.time,
     time: read_time(clauses.time),
   }
+}
+
+// Exchange writes its version, such as 15.20.7135.25, where other servers write a queue id.
+fn is_exchange_version(id: Str) -> Bool {
+  parts = id.split('.').list()
+  parts.size == 4 and parts.all(part => not part.is_empty() and part.bytes.all(it => it.is_digit()))
 }
 
 fn find_flaw(value: Str, own: Str, time: Str) -> Flaw? {

@@ -24,6 +24,16 @@ test "every clause is read, and keywords in comments aren't" {
   expect hop.time.instant() == 1_799_143_200
 }
 
+test "an id of four numbers is Exchange's version, and any other is a queue id" {
+  for version in ["15.20.7135.25", "15.20.7135.025", "14.3.123.3"] {
+    expect hop_of("by mx with mapi id {version}; 5 Jan 2027 10:00 +0000").queue_id == ""
+  }
+
+  for id in ["15", "15.20.7135", "15.20.7135.25.1", "15.20.7135.2a", "15.20..25", "15.20.-1.25"] {
+    expect hop_of("by mx id {id}; 5 Jan 2027 10:00 +0000").queue_id == id
+  }
+}
+
 test "each mail server's way of naming the sender is understood" {
   expect sender_in("said (found [192.0.2.1])") == "said found 192.0.2.1"
   expect sender_in("said (root@found [IPv6:2001:db8::1])") == "said found 2001:db8::1"
