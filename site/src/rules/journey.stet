@@ -13,7 +13,14 @@ import ./waits {
 }
 
 // The sender wrote all of this. Its date isn't a hop's, so it's no part of the overall difference.
-pub data Origin { subject: Text, from: Text, to: Text, written_time: Text, time: Reading }
+pub data Origin {
+  subject: Text,
+  from: Text,
+  to: Text,
+  message_id: Text,
+  written_time: Text,
+  time: Reading,
+}
 
 pub data Journey {
   origin: Origin,
@@ -135,6 +142,8 @@ fn read_origin(fields: [Field]) -> Origin {
     subject: text_of(fields, "subject"),
     from: text_of(fields, "from"),
     to: text_of(fields, "to"),
+    // Mail is traced by the id as it was written, so it isn't decoded.
+    message_id: fields.first_where(it => it.name == "message-id")?.value else "",
     written_time: text_of(fields, "date"),
     time: read_time(text_of(fields, "date")),
   }

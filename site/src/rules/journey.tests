@@ -23,6 +23,17 @@ test "the invoice's waits are measured across four time zones" {
 expect read_journey("Received: by a\nSubject: =?utf-8?Q?one=0D=0Atwo?=", []).origin.subject
   == "one two"
 
+test "the first Message-ID is given as it was written" {
+  (fields, id) = each(
+    ("Message-Id: <1@a>\nReceived: by b\nMessage-ID: <2@a>", "<1@a>"),
+    ("Received: by b\nX-Message-ID: <1@a>\nMESSAGE-ID:\n <Two@A>", "<Two@A>"),
+    ("Received: by b\nMessage-ID: =?utf-8?Q?1?=", "=?utf-8?Q?1?="),
+    ("Received: by b\nMessage-ID: <1\u{202e}@a>", "<1\u{fffd}@a>"),
+    ("Received: by b\nFrom: a\n\nMessage-ID: <1@a>", ""),
+  )
+  expect read_journey(fields, []).origin.message_id == id
+}
+
 // Writes the time by hand, so that it shares nothing with the code that reads it.
 fn Stop.lines(self, name: Str) -> List<Text> {
   seconds = @seconds else return ["Received: by {name}"]

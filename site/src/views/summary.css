@@ -14,7 +14,8 @@
 
 .row { clear: both }
 .detail { flex: 1 1 16rem }
-.alert { margin-top: 0.75rem }
+.alert, .message-id { margin-top: 0.75rem }
+.message-id bdi { font-family: var(--font-code) }
 
 /* A message can have hundreds of recipients. */
 .letter {

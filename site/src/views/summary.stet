@@ -28,6 +28,7 @@ pub view Summary() {
     if @has_lookalike {
       <p class="alert warning">"An unverified hop bears one of your names. It may be forged."</p>
     }
+    <MessageId id={desk.journey.origin.message_id}/>
     <Figures/>
   </section>
 }
@@ -50,6 +51,14 @@ view Letter() {
     if not origin.from.is_empty() { "Says it's from " <bdi>{origin.from}</bdi> " " }
     if not origin.to.is_empty() { "to " <bdi>{origin.to}</bdi> }
   </p>
+}
+
+view MessageId(id: Str) {
+  if not id.is_empty() {
+    <p class="message-id muted">
+      "Message-ID: " <bdi>{id}</bdi> " " <span class="badge">"Unverified"</span>
+    </p>
+  }
 }
 
 view Figures() {

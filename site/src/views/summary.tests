@@ -107,3 +107,14 @@ test "a backdated message can't keep a delay on our servers out of the verdict" 
   tab.paste("Paste raw headers", undated)
   expect tab.texts(css(".detail")) == ["That was after it reached your servers."]
 }
+
+test "a Message-ID is on the page and in the report as unverified, if there is one" {
+  tab = open_tab("/")
+  tab.click("The late invoice")
+  tab.click("Copy report")
+  id = "Message-ID: <2041.7f3a@kaveri-paper.example>"
+  expect tab.texts(css(".message-id")) == ["{id} Unverified"]
+  expect tab.copied()?.contains("\n{id} [unverified]\n") == true
+  tab.paste("Paste raw headers", three_hops("10:00:00", "10:00:01", "10:00:02"))
+  expect not tab.screen().contains("Message-ID")
+}
