@@ -1,6 +1,49 @@
 import ./headers { read_headers }
 import ./hop { Hop, read_hops }
 
+// These are in the order of the journey, and the second of each is the service's entrance.
+pub const microsoft_lines: List<Text> = [
+  "from pc ([192.168.1.5]) by out.sender.example with ESMTP id 4T6aaa; 08:02:07",
+  "from out.sender.example (93.184.216.34) by in1.mail.protection.outlook.com (10.167.8.203); 17:04:07",
+  "from in1.prod.outlook.com (2603:10b6:10:cafe::5d) by ca1.outlook.office365.com (2603:10b6:10::17); 17:04:08",
+  "from ca1.prod.exchangelabs.com (2603:10b6:10::17) by mb1.prod.outlook.com (2603:10a6:20b::13) with Microsoft SMTP Server id 15.20.7135.25; 17:04:09",
+  "from mb1.prod.outlook.com (2603:10a6:20b::13) by mb2.prod.outlook.com with HTTPS; 17:04:11",
+]
+
+pub const google_lines: List<Text> = [
+  "by mail-f41.google.com with SMTP id a1; 10:00:00",
+  "from mail-f41.google.com (mail-f41.google.com. [209.85.220.41]) by mx.google.com; 10:00:02",
+  "by 2002:a05:7300::1 with SMTP id m4csp1; 10:40:00",
+]
+
+pub fn from_another_customer(address: Str) -> List<Text> {
+  var lines = microsoft_lines
+  lines[0] = "from s1.prod.outlook.com ([fe80::1]) by s2.prod.outlook.com with mapi; 08:02:07"
+  lines[1] = microsoft_entrance("from eur05.outbound.protection.outlook.com ({address})")
+  lines
+}
+
+pub fn through_our_filter(address: Str) -> List<Text> {
+  var lines = microsoft_lines
+  lines[0] = lines[0].replace("out.sender.example", "filter.ours.example")
+  lines[1] = microsoft_entrance("from filter.ours.example ({address})")
+  lines
+}
+
+pub fn microsoft_entrance(from: Str) -> Text {
+  "{from} by in1.mail.protection.outlook.com (10.167.8.203); 17:04:07"
+}
+
+// Takes lines in the order of the journey, each of which ends in a bare time.
+pub fn paste_of(lines: List<Text>) -> Text {
+  fields = lines.reversed().map(line => {
+    (clauses, some(time)) = line.cut_last(' ') else panic("the line has no time")
+    "Received: {clauses} {in_full(time)}\n"
+  })
+
+  "{fields.join("")}From: billing@sender.example"
+}
+
 // Takes the values of Received fields in the order of the journey.
 pub fn hops_from(values: List<Text>) -> List<Hop> {
   read_hops(read_headers(values.reversed().map(value => "Received: {value}").join("\n")))

@@ -4,6 +4,7 @@ import ./clauses { is_ambiguous, own_part, split_clauses }
 import ./headers { Field, Headers, fields_are_in_order }
 import ./host { Host, is_internal, read_address, read_host }
 import ./sender { Sender, read_sender }
+import ./services { Service, service_of }
 import ./sightings { Sighting, find_sightings, has_only_greeting, misses_no_address }
 import ./stamp { Reading, read_time }
 
@@ -92,6 +93,8 @@ pub fn Hop.hosts(self) -> List<Host> {
 
 pub fn Hop.label(self) -> Text { @server?.label() else "(unnamed server)" }
 
+pub fn Hop.service(self) -> Service? { service_of(try @server) }
+
 // Names whoever handed over the message, by what the server saw and not by what it was told.
 pub fn Hop.source(self) -> Text {
   others = @other_addresses().map(address => "{address}").join(" or ")
@@ -112,6 +115,13 @@ pub fn Hop.other_addresses(self) -> List<Addr> {
 pub fn Hop.is_lookup_sure(self) -> Bool {
   sender = @sender else return false
   @sightings.all(seen => sender.address != seen.address or seen.lookup == sender.lookup)
+}
+
+// Says whether the address that was read as the sender's is in the line only as its greeting.
+pub fn Hop.is_address_a_greeting(self) -> Bool {
+  address = @sender?.address else return false
+  @sender?.greeting == Host.address(address)
+    and @sightings.count(seen => seen.address == address) < 2
 }
 
 fn Hop.likeliest_source(self) -> Text {

@@ -2,13 +2,15 @@
 import addr { Net }
 import ./hop { Hop }
 import ./host { Host }
+import ./services { Service, read_service }
 
 const not_in_names = ascii_set(" \t/\\@*:,;()[]<>\"")
 
-pub type Mark = domain(Text) | network(Net)
+pub type Mark = domain(Text) | network(Net) | service(Service)
 
-// Reads a name, a domain, an address, or a network such as 192.0.2.0/24.
+// Reads a name, a domain, an address, a network such as 192.0.2.0/24, or a service's name.
 pub fn read_mark(typed: Str) -> Mark? {
+  if read_service(typed) is some(service) { return :service(service) }
   if addr.parse_net_masked(typed.trim()) is some(network) { return :network(network) }
   name = typed.trim().trim_prefix("*").trim_prefix("@").trim_prefix(".").trim_suffix(".")
   labels = name.split('.').list()
@@ -20,6 +22,7 @@ pub fn read_mark(typed: Str) -> Mark? {
 }
 
 // A domain covers the names under it. A single word doesn't, or "com" would cover half the world.
+// A service covers no host, since its other customers send from the same names and addresses.
 pub fn Mark.covers(self, host: Host) -> Bool {
   // A name that only ends like ours, as yours.example does like ours.example, isn't covered.
   claim if result and self is :domain(domain) {
@@ -40,7 +43,12 @@ pub fn is_marked(host: Host, marks: [Mark]) -> Bool { marks.any(mark => mark.cov
 
 // Says whether a hop bears the name of a marked server, which isn't to say that it's genuine.
 pub fn is_signed(hop: Hop, marks: [Mark]) -> Bool {
-  hop.hosts().any(host => is_marked(host, marks))
+  hop.hosts().any(host => is_marked(host, marks)) or chosen_service(hop, marks) is not none
+}
+
+// Returns the hop's service, if the technician has said that her mail is on it.
+pub fn chosen_service(hop: Hop, marks: [Mark]) -> Service? {
+  Service.all.first_where(service => marks.has(:service(service)) and hop.service() == service)
 }
 
 // Returns what to type to mark this hop's server.

@@ -4,8 +4,12 @@
 import addr { Addr }
 import ./hop { Hop }
 import ./host { Host, is_internal }
-import ./marks { Mark, is_marked, is_signed }
+import ./marks { Mark, chosen_service, is_marked, is_signed }
+import ./services { Service, service_of }
 import ./sightings { Sighting }
+
+// A hop is ordinary unless it belongs to a service that's chosen.
+type Role = ordinary | inner(Service) | entrance(Service)
 
 // Returns the first verified hop, or `hops.size` if there's none. All before it are unverified.
 pub fn find_border(hops: [Hop], marks: [Mark]) -> Size {
@@ -61,7 +65,7 @@ fn vouches(hop: Hop, marks: [Mark]) -> Bool {
         and (name.is_loopback() or is_marked(name, marks)))
   }
 
-  if not is_intact(hop) { return false }
+  if not is_intact(hop) or is_shut_entrance(hop, marks) { return false }
   if outside_address(hop, marks) is not none { return false }
   sender = hop.sender else return true
   if sender.address is not none { return true }
@@ -71,18 +75,48 @@ fn vouches(hop: Hop, marks: [Mark]) -> Bool {
   hop.has_only_greeting and (greeting.is_loopback() or is_marked(greeting, marks))
 }
 
-// Returns an address that the hop may have got the message from, and that isn't the technician's.
-pub fn outside_address(hop: Hop, marks: [Mark]) -> Addr? {
-  if hop.sender?.address is some(address) {
-    if not is_ours(Sighting { address, lookup: hop.sender?.lookup }, marks) { return address }
-  }
-
-  hop.sightings.last_where(seen => not is_ours(seen, marks))?.address
+fn role(hop: Hop, marks: [Mark]) -> Role {
+  (some(service), some(server)) = (chosen_service(hop, marks), hop.server) else return :ordinary
+  if service.is_entrance(server) { :entrance(service) } else { :inner(service) }
 }
 
-fn is_ours(seen: Sighting, marks: [Mark]) -> Bool {
+// No mark makes an entrance vouch if it recorded no address, or if its sender may be another
+// customer of the same service.
+fn is_shut_entrance(hop: Hop, marks: [Mark]) -> Bool {
+  :entrance(service) = role(hop, marks) else return false
+  sender = hop.sender else return true
+  if sender.address is none or hop.is_address_a_greeting() { return true }
+  sender.hosts().any(host => service_of(host) == service) or hop.sightings.any(seen => {
+    service_of(:address(seen.address)) == service
+      or (seen.lookup is some(name) and service_of(name) == service)
+  })
+}
+
+// Returns an address that keeps the hop from vouching, unless marking it would be of no use.
+pub fn address_to_mark(hop: Hop, marks: [Mark]) -> Addr? {
+  if is_shut_entrance(hop, marks) { none } else { outside_address(hop, marks) }
+}
+
+// Returns an address that the hop may have got the message from, and that isn't the technician's.
+fn outside_address(hop: Hop, marks: [Mark]) -> Addr? {
+  if hop.sender?.address is some(address) {
+    if not is_ours(Sighting { address, lookup: hop.sender?.lookup }, hop, marks) { return address }
+  }
+
+  hop.sightings.last_where(seen => not is_ours(seen, hop, marks))?.address
+}
+
+fn is_ours(seen: Sighting, hop: Hop, marks: [Mark]) -> Bool {
   if seen.lookup is some(name) and is_marked(name, marks) { return true }
-  is_internal(seen.address) or is_marked(:address(seen.address), marks)
+  if is_marked(:address(seen.address), marks) { return true }
+
+  // Google's addresses also read as private, so a service's are settled first.
+  match (role(hop, marks), service_of(:address(seen.address))) {
+    (:entrance(_), _) => false
+    (:inner(service), some(owner)) => owner == service and not hop.is_address_a_greeting()
+    (:ordinary, some(owner)) if marks.has(:service(owner)) => false
+    else => is_internal(seen.address)
+  }
 }
 
 spec fn is_reached(hops: [Hop], index: Int, marks: [Mark]) -> Bool {

@@ -1,4 +1,7 @@
-import ./fixtures { from_clauses, hops_from, hostile_greeting }
+import ./fixtures {
+  from_another_customer, from_clauses, google_lines, hops_from, hostile_greeting,
+  microsoft_entrance, microsoft_lines, through_our_filter,
+}
 import ./journey { read_journey }
 import ./marks { read_mark }
 
@@ -6,6 +9,8 @@ const theirs = "from pc ([10.1.1.1]) by out.theirs.example"
 const gateway = "from out.theirs.example (out.theirs.example [192.0.2.1]) by mx.ours.example"
 const mailbox = "from mx.ours.example (10.0.0.2) by box.ours.example (10.0.0.3)"
 const forged = "from boss ([10.0.0.9]) by box.ours.example"
+const microsoft = "Microsoft 365"
+const google = "Google Workspace"
 
 fn border(journey: List<Text>, typed: List<Text>) -> Int {
   find_border(hops_from(journey), typed.filter_map(text => read_mark(text)))
@@ -184,4 +189,129 @@ test "a gateway's line that has run into another field is noticed, however it's 
   start = each(" RECEIVED: FROM ", " Received:\n from ", " --Received: from ", "\nReceived : from ")
   hidden = "\nX-Spam: no{start}{gateway.trim_prefix("from ")}"
   expect border([forged, mailbox + hidden], ["ours.example"]) == 1
+}
+
+test "trust begins at a service's entrance, once that service is chosen" {
+  expect border(microsoft_lines, []) == 5 and border(microsoft_lines, [google]) == 5
+  expect border(microsoft_lines, [microsoft]) == 1
+  expect border(google_lines, [microsoft]) == 3
+  expect border(google_lines, [google]) == 1 and border(google_lines, [google, "google.com"]) == 1
+}
+
+test "another customer's hops are unverified while the service is chosen, whatever is marked" {
+  wide: List<Text> = ["outlook.com", "2603:1080::/25"]
+  expect border(from_another_customer("2603:10a6:99::1"), [microsoft]) == 1
+  expect border(from_another_customer("2603:10a6:99::1"), wide + [microsoft]) == 1
+  expect border(from_another_customer("40.107.22.50"), [microsoft, "40.107.22.50"]) == 1
+  expect border(from_another_customer("2603:10a6:99::1"), wide) == 0
+}
+
+test "an entrance doesn't vouch for its own service, however the line names it" {
+  from = each(
+    "from a.outlook.com (filter.ours.example [40.107.22.50])",
+    "from [IPv6:2603:10a6::1] (filter.ours.example [40.107.22.50])",
+    "from filter.ours.example ([40.107.22.50] helo=a.office365.com)",
+    "from filter.ours.example (a.outlook.com. [40.107.22.50])",
+    "from a.outlook.com (HELO filter.ours.example) (40.107.22.50)",
+    "from filter.ours.example (2603:10a6::1)",
+    "from filter.ours.example (40.107.22.50) a (2603:10a6::1)",
+    "from filter.ours.example (40.107.22.50) a (a.outlook.com [40.107.22.50])",
+  )
+  marks: List<Text> = ["ours.example", "outlook.com", "0.0.0.0/0", "::/0"]
+  expect border([forged, microsoft_entrance(from)], marks + [microsoft]) == 1
+  expect border([forged, "{from} by mx.google.com"], marks + [microsoft, google]) == 0
+}
+
+test "an entrance vouches for our filter once its address is marked, even a private one" {
+  address = each("93.184.216.34", "10.0.0.4")
+  expect border(through_our_filter(address), [microsoft, "ours.example"]) == 1
+  expect border(through_our_filter(address), [microsoft, "ours.example", address]) == 0
+  for from in from_clauses(each("filter", "[{address}]"), address) {
+    expect border([gateway, microsoft_entrance(from)], [microsoft, "ours.example"]) == 1
+    expect border([gateway, microsoft_entrance(from)], [microsoft, "ours.example", address]) == 0
+  }
+}
+
+test "an entrance vouches for an address that it looked up as ours" {
+  entrance = "from filter (filter.ours.example. [93.184.216.34]) by mx.google.com"
+  expect border([gateway, entrance], [google, "ours.example"]) == 0
+}
+
+test "an entrance doesn't vouch on a greeting, or with no sender" {
+  from = each(
+    "",
+    "from localhost",
+    "from filter.ours.example",
+    "from [93.184.216.34]",
+    "from [93.184.216.34] (redacted)",
+    "from a (93.184.216.34) (10.0.0.66)",
+  )
+  expect border([forged, "{from} by mx.google.com"], [google, "ours.example", "93.184.216.34"]) == 1
+}
+
+test "a service's addresses and names don't vouch in our filter's line" {
+  customer = "eur05.outbound.protection.outlook.com"
+  var lines = through_our_filter("93.184.216.34")
+  lines[0] = "from {customer} ({customer} [IPv6:2603:10a6:99::1]) by filter.ours.example"
+  lines.insert(0, "by s2.prod.outlook.com with mapi; 08:02:00")
+  expect border(lines, [microsoft, "ours.example", "93.184.216.34"]) == 1
+}
+
+test "our own server vouches for a service only once that address is marked" {
+  (lines, name, address) = each(
+    (microsoft_lines, "mb2.prod.outlook.com", "2603:10a6:20b::14"),
+    (google_lines, "a.google.com", "2002:a05:7300::1"),
+  )
+  behind = lines + ["from {name} ({name} [IPv6:{address}]) by box.ours.example; 17:04:12"]
+  expect border(behind, [microsoft, google, "ours.example"]) == lines.size
+  expect border(behind, [microsoft, google, "ours.example", address]) == 1
+}
+
+test "an inner hop vouches for its own service's range and private addresses, and no others" {
+  (address, expected) = each(
+    ("2603:1080::17", 1),
+    ("2603:10ff::17", 1),
+    ("10.5.0.17", 1),
+    ("2603:107f::17", 3),
+    ("2603:1100::17", 3),
+    ("2002:a05::17", 3),
+  )
+  var lines = microsoft_lines
+  lines[3] = lines[3].replace("2603:10b6:10::17", address)
+  expect border(lines, [microsoft]) == expected and border(lines, [microsoft, google]) == expected
+  expect border(lines, [microsoft, address]) == 1
+}
+
+test "Google's addresses still vouch as private ones in mail that no choice bears on" {
+  expect border(google_lines, ["google.com"]) == 0
+  expect border(google_lines, ["google.com", microsoft]) == 0
+}
+
+test "the choice makes no greeting or looked-up name vouch in an inner hop's line" {
+  (from, expected) = each(
+    ("from a.outlook.com", 1),
+    ("from a.outlook.com (a.outlook.com [93.184.216.66])", 1),
+    ("from [IPv6:2603:10a6::1]", 1),
+    ("from [IPv6:2603:10a6::1] (unknown [93.184.x.x])", 1),
+    ("from [IPv6:2603:10a6::1] (2603:10a6::1)", 0),
+    ("from localhost", 0),
+  )
+  lines: List<Text> = ["by a.outlook.com", "{from} by b.outlook.com (2603:10a6::2)"]
+  expect border(lines, [microsoft]) == expected
+}
+
+test "a hop is a service's by what the ladder calls it, and not by the address beside that" {
+  expect border(["by mx.theirs.example (2603:10a6::1)"], [microsoft]) == 1
+  expect border(["by [IPv6:2603:10a6::1]"], [microsoft]) == 0
+}
+
+test "a service's line that runs on, reads two ways or is below one left out stops trust" {
+  (index, ending) = each(
+    (2, " Subject: hi"),
+    (2, "; 5 Jan 2027 10:00 GMT +0900"),
+    (3, "\nX-Spam: no Received: by a.outlook.com"),
+  )
+  var lines = microsoft_lines
+  lines[index] += ending
+  expect border(lines, [microsoft]) == 3
 }

@@ -6,7 +6,7 @@ import ../rules/hop { Hop }
 import ../rules/marks { is_signed }
 import ../rules/remarks { explain_break, explain_flaw, flaw_title }
 import ../rules/stamp { Reading }
-import ../rules/trust { last_break, outside_address }
+import ../rules/trust { address_to_mark, last_break }
 import ../rules/wording { clock, day, zone_label }
 import ../shown_zone
 import ./evidence { Evidence }
@@ -60,7 +60,7 @@ pub view HopRung(index: Int, hop: Hop) {
 view Lookalike() {
   index = last_break(desk.journey.hops, my_servers.marks) else return
   later = desk.journey.hops[index]
-  outside = outside_address(later, my_servers.marks)
+  outside = address_to_mark(later, my_servers.marks)
 
   <p class="note lookalike">
     <strong>"It has your name, but it may be forged"</strong>
