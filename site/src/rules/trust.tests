@@ -315,3 +315,85 @@ test "a service's line that runs on, reads two ways or is below one left out sto
   lines[index] += ending
   expect border(lines, [microsoft]) == 3
 }
+
+test "no greeting gets a line before an entrance verified, whatever of the service's it borrows" (
+  picks: List<u8>,
+) {
+  (service, entrance, inner, own_address) = each(
+    (microsoft, "in1.mail.protection.outlook.com", "mb1.prod.outlook.com", "2603:10a6::1"),
+    (google, "mx.google.com", "mail-f41.google.com", "2002:a05::1"),
+  )
+  greeting =
+    hostile_greeting(picks).replace("box.ours.example", inner).replace("10.0.0.1", own_address)
+  inside = "from {inner} ({own_address}) by {inner}"
+  for address in ["93.184.216.66", "10.0.0.66", own_address] {
+    for clause in from_clauses(greeting, address) {
+      line = "{clause} by {entrance}; 5 Jan 2027 10:00 +0000"
+      expect 1 <= border([inside, line, inside], [service]) <= 2
+    }
+  }
+}
+
+// The model knows each name and address by these tables, and not by reading it. An empty service or
+// domain is none.
+table Name        | host: Str                         | domain: Str    | service: Str | is_entrance: Bool {
+  stranger        | "out.theirs.example"              | ""             | ""           | false
+  filter          | "filter.ours.example"             | "ours.example" | ""           | false
+  microsoft_inner | "mb1.prod.outlook.com"            | "outlook.com"  | microsoft    | false
+  microsoft_door  | "in1.mail.protection.outlook.com" | "outlook.com"  | microsoft    | true
+  google_inner    | "mail-f41.google.com"             | "google.com"   | google       | false
+  google_door     | "mx.google.com"                   | "google.com"   | google       | true
+}
+
+table Address | written: Str    | service: Str | is_private: Bool {
+  outside     | "93.184.216.34" | ""           | false
+  inside      | "10.0.0.4"      | ""           | true
+  microsofts  | "2603:10a6::1"  | microsoft    | false
+  googles     | "2002:a05::1"   | google       | true
+}
+
+type Caller { greeting: Name, address: Address?, lookup: Name }
+type Receipt { server: Name, caller: Caller? }
+
+fn Receipt.line(self) -> Text {
+  caller = @caller else return "by {@server.host}"
+  note = caller.address.map(it => " ({caller.lookup.host} [{it.written}])") else ""
+  "from {caller.greeting.host}{note} by {@server.host}"
+}
+
+fn Receipt.vouches(self, typed: List<Text>) -> Bool {
+  service = @server.service
+  is_hosted = typed.has(service)
+  is_entrance = is_hosted and @server.is_entrance
+  caller = @caller else return not is_entrance
+  address = caller.address else return not is_entrance and typed.has(caller.greeting.domain)
+  is_mine = typed.has(address.written) or typed.has(caller.lookup.domain)
+  if is_entrance {
+    return is_mine
+      and not [caller.greeting.service, caller.lookup.service, address.service].has(service)
+  }
+
+  if is_mine or (is_hosted and address.service == service) { return true }
+  address.is_private and not (address == :googles and (is_hosted or typed.has(google)))
+}
+
+test "the border is where a plain model puts it, for any choice and marks" (
+  receipts: [Receipt; 4],
+  is_typed: [Bool; 9],
+) {
+  entries: List<Text> = [microsoft, google, "ours.example", "outlook.com", "google.com"]
+  var typed = List<Text>()
+  for i, entry in entries + Address.all.map(it => Text(it.written)) {
+    if is_typed[i] { typed.push(entry) }
+  }
+
+  for size in 1..=receipts.size {
+    var expected = size
+    for i, receipt in reverse receipts[..size] {
+      if typed.has(receipt.server.service) or typed.has(receipt.server.domain) { expected = i }
+      if not receipt.vouches(typed) { break }
+    }
+
+    expect border(receipts[..size].map(receipt => receipt.line()), typed) == expected
+  }
+}
