@@ -6,11 +6,13 @@ import ../desk
 import ../my_servers
 import ../rules/hop { Hop }
 import ../rules/marks { is_signed, likely_domain, mark_for, possible_marks, read_mark }
+import ../rules/services { Service }
 
 pub view MyServers() {
   var search = ""
-  live offered =
-    possible_marks(desk.journey.hops).filter(it => it.contains(@search.trim().lower_ascii()))
+  live unchosen = Service.all.filter(service => not my_servers.marks.has(:service(service)))
+  live possible = @unchosen.map(service => Text(service.title)) + possible_marks(desk.journey.hops)
+  live offered = @possible.filter(it => it.lower_ascii().contains(@search.trim().lower_ascii()))
 
   <section class="panel stack my-servers">
     <h2>"Your servers"</h2>
@@ -32,9 +34,16 @@ pub view MyServers() {
     </MultiSelect>
     <p class="muted">
       "Trust ends where a message reached these. "
-      "A domain covers every server under it. This browser remembers the list."
+      "A domain covers every server under it. "
+      "You can also pick Microsoft 365 or Google Workspace. This browser remembers the list."
     </p>
-    if desk.border == desk.journey.hops.size { <MarkDomain/> }
+    if desk.journey.hops.last()?.service() is some(service) and @unchosen.has(service) {
+      <button class="primary" on.click={my_servers.add(service.title)}>
+        "My mail is on {service.title}"
+      </button>
+    } else if desk.border == desk.journey.hops.size {
+      <MarkDomain/>
+    }
   </section>
 }
 

@@ -1,4 +1,7 @@
 import test_tabs { css, open_tab }
+import ../rules/fixtures {
+  from_another_customer, google_lines, microsoft_lines, paste_of, through_our_filter,
+}
 
 with test_tabs
 
@@ -105,4 +108,77 @@ test "a line that has two times isn't verified, and the page says why" {
   tab.type("Paste raw headers", "Received: by a; 5 Jan 2027 10:00 GMT\n ; 5 Jan 2027 01:00 GMT")
   tab.click("Hop 1 is mine")
   expect tab.has_text(css(".hop.unverified .flaw"), "This line can be read in two ways")
+}
+
+test "a service is offered in place of its domain, and is then kept and removed like any mark" {
+  tab = open_tab("/")
+  tab.paste("Paste raw headers", paste_of(microsoft_lines))
+  expect tab.count(css(".hop.unverified")) == 5
+  expect tab.texts(css(".my-servers .primary")) == ["My mail is on Microsoft 365"]
+  tab.click("My mail is on Microsoft 365")
+  expect tab.texts(css(".hop.unverified .node")) == ["1"]
+  expect tab.has_text(css(".border"), "from 93.184.216.34.")
+  expect tab.count(css(".my-servers .primary, .lookalike, .summary .alert")) == 0
+  expect tab.attribute("Hop 3 is mine", "aria-pressed") == "true"
+  tab.click("Hop 3 is mine")
+  expect tab.is_visible("Unmarked Microsoft 365") and tab.count(css(".hop.unverified")) == 5
+  tab.click("Undo")
+  expect tab.texts(css(".hop.unverified .node")) == ["1"]
+  tab.reload()
+  expect tab.value("Paste raw headers") == ""
+  expect tab.stored(:local, "my-servers") == `{"entries":["Microsoft 365"]}`
+  tab.paste("Paste raw headers", paste_of(microsoft_lines))
+  expect tab.texts(css(".hop.unverified .node")) == ["1"]
+}
+
+test "a service is offered even when ordinary marks verify every hop, but only for the last hop" {
+  tab = open_tab("/")
+  tab.paste("Paste raw headers", paste_of(microsoft_lines + ["by box.ours.example; 17:04:12"]))
+  expect tab.texts(css(".my-servers .primary")) == ["Mark ours.example as mine"]
+  tab.paste("Paste raw headers", paste_of(from_another_customer("2603:10a6:99::1")))
+  tab.type("Add your servers", "outlook.com, 2603:1080::/25")
+  tab.press("enter")
+  expect tab.count(css(".hop.unverified")) == 0
+  expect tab.texts(css(".my-servers .primary")) == ["My mail is on Microsoft 365"]
+}
+
+test "one service can be picked and the other typed, and neither is then suggested again" {
+  tab = open_tab("/")
+  tab.type("Add your servers", "O")
+  expect tab.texts(css("[role=option]")) == ["Microsoft 365", "Google Workspace"]
+  tab.click(css("[role=option]", text: "Microsoft 365"))
+  tab.paste("Paste raw headers", paste_of(google_lines))
+  expect tab.count(css(".hop.unverified")) == 3
+  expect tab.texts(css(".my-servers .primary")) == ["My mail is on Google Workspace"]
+  tab.type("Add your servers", "google workspace")
+  tab.press("enter")
+  expect tab.texts(css(".hop.unverified .node")) == ["1"]
+  tab.type("Add your servers", "Workspace")
+  expect tab.count(css("[role=option], .chip .danger, .my-servers .primary")) == 0
+}
+
+test "our filter in front of a service may be forged until its address is marked" {
+  address = each("93.184.216.34", "10.0.0.4")
+  tab = open_tab("/")
+  tab.type("Add your servers", "Microsoft 365, ours.example")
+  tab.press("enter")
+  tab.paste("Paste raw headers", paste_of(through_our_filter(address)))
+  expect tab.texts(css(".hop.unverified:has(.lookalike) .node")) == ["1"]
+  expect tab.has_text(css(".summary .alert"), "may be forged")
+  tab.click("I know that {address} is mine")
+  expect tab.count(css(".hop.unverified")) == 0
+  expect tab.has_text(css("#verdict"), "It waited 9h 2m between")
+  expect tab.texts(css(".detail")) == ["That was after it reached your servers."]
+}
+
+test "an address isn't offered for marking when the entrance would still not vouch" {
+  tab = open_tab("/")
+  tab.type("Add your servers", "Microsoft 365, ours.example")
+  tab.press("enter")
+  tab.paste("Paste raw headers", paste_of(through_our_filter("2603:10a6:99::1")))
+  expect tab.has_text(
+    css(".lookalike"),
+    "from 2603:10a6:99::1, which could have written this line.",
+  )
+  expect tab.count(css(".lookalike button")) == 0
 }
