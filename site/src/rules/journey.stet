@@ -3,7 +3,8 @@ import extra/mime
 import ./handoff { Handoff, compare }
 import ./headers { Field, read_headers, safe_to_show }
 import ./hop { Hop, climbs_the_paste, has_own_time, read_hops }
-import ./marks { Mark }
+import ./marks { Mark, chosen_service, is_signed }
+import ./services { Service }
 import ./sightings { misses_no_address }
 import ./stamp { Reading, read_time }
 import ./trust { find_border, is_from_stranger }
@@ -25,6 +26,7 @@ pub data Origin {
 pub data Journey {
   origin: Origin,
   hops: List<Hop>,
+  marks: List<Mark>,
   // This is the first verified hop, or the number of hops if there's none.
   border: Size,
   head_start: Wait?,
@@ -92,6 +94,7 @@ pub fn read_journey(pasted: Str, marks: [Mark]) -> Journey {
   Journey {
     origin,
     hops,
+    marks,
     border,
     head_start: head_start(origin.time.instant(), times),
     waits: measure(times, border: border, sent: origin.time.instant()),
@@ -162,3 +165,12 @@ pub fn Journey.wait_before(self, index: Int) -> Wait? {
 }
 
 pub fn Journey.handoff_to(self, index: Int) -> Handoff { compare(@hops[index - 1], @hops[index]) }
+
+// Returns the hop's service if that's chosen, whether or not the hop is verified.
+pub fn Journey.service_at(self, index: Int) -> Service? { chosen_service(@hops[index], @marks) }
+
+// Says whether an unverified hop bears one of the technician's names. A service's names don't
+// count, since its other customers' honest mail has them too.
+pub fn Journey.is_lookalike(self, index: Int) -> Bool {
+  index < @border and is_signed(@hops[index], @marks) and @service_at(index) is none
+}

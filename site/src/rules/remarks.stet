@@ -2,6 +2,7 @@
 import addr { Addr }
 import ./handoff { compare }
 import ./hop { Flaw, Hop }
+import ./services { Service }
 import ./waits { Kind, Wait, longest_delay, senders_date }
 import ./wording { length }
 
@@ -98,6 +99,10 @@ fn account_of(hop: Hop) -> Text {
     (none, some(greeting), none) => greeting.label()
     else => hop.source()
   }
+}
+
+pub fn name_service(service: Service, is_verified: Bool) -> Text {
+  if is_verified { service.title } else { "Claims to be {service.title}" }
 }
 
 // Says why the hop at `index` doesn't vouch for an earlier line.

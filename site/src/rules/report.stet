@@ -1,6 +1,8 @@
 // Writes the findings as plain text, for a ticket. Its times are in UTC, like most servers' logs.
 import ./journey { Journey }
-import ./remarks { explain_flaw, explain_handoff, explain_wait, flaw_title, title, warn_of_strays }
+import ./remarks {
+  explain_flaw, explain_handoff, explain_wait, flaw_title, name_service, title, warn_of_strays,
+}
 import ./stamp { Reading }
 import ./verdict { judge }
 import ./waits { Wait }
@@ -39,9 +41,10 @@ fn hop_lines(journey: Journey, index: Int) -> List<Text> {
     lines.push("--- Trust ends here. It came from {hop.source()}. ---")
   }
 
+  service = journey.service_at(index).map(it => " ({name_service(it, index >= journey.border)})")
   id = if hop.queue_id.is_empty() { "" } else { ", id {hop.queue_id}" }
   standing = if index < journey.border { " [unverified]" } else { "" }
-  lines.push("{index + 1}. {hop.label()}, {in_utc(hop.time)}{id}{standing}")
+  lines.push("{index + 1}. {hop.label()}{service else ""}, {in_utc(hop.time)}{id}{standing}")
   if hop.flaw is some(flaw) { lines.push("   {flaw_title(flaw)}. {explain_flaw(flaw)}") }
 
   lines

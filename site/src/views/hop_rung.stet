@@ -3,8 +3,7 @@ import icons { Icon }
 import ../desk
 import ../my_servers
 import ../rules/hop { Hop }
-import ../rules/marks { is_signed }
-import ../rules/remarks { explain_break, explain_flaw, flaw_title }
+import ../rules/remarks { explain_break, explain_flaw, flaw_title, name_service }
 import ../rules/stamp { Reading }
 import ../rules/trust { address_to_mark, last_break }
 import ../rules/wording { clock, day, zone_label }
@@ -26,15 +25,22 @@ pub view OriginRung() {
 
 pub view HopRung(index: Int, hop: Hop) {
   var is_open = false
+  live service = desk.journey.service_at(index)
+  live is_verified = index >= desk.border
 
-  <li id="hop-{index + 1}" tabindex="-1" class="hop" class.unverified={index < desk.border}>
+  <li id="hop-{index + 1}" tabindex="-1" class="hop" class.unverified={not @is_verified}>
     <When time={hop.time}/>
     <div class="rail"><span class="node">"{index + 1}"</span></div>
     <div class="body">
       <div class="row">
         <h3 class="server">{hop.label()}</h3>
-        if index < desk.border { <span class="badge">"Unverified"</span> }
-        <MarkHop index={index} hop={hop}/>
+        if @service is some(service) {
+          <span class="badge service" class.primary={@is_verified}>
+            {name_service(service, @is_verified)}
+          </span>
+        }
+        if not @is_verified { <span class="badge">"Unverified"</span> }
+        if @is_verified or @service is none { <MarkHop index={index} hop={hop}/> }
       </div>
       <div class="row">
         <Written time={hop.time} text={hop.written_time}/>
@@ -50,7 +56,7 @@ pub view HopRung(index: Int, hop: Hop) {
       if @is_open { <Evidence hop={hop}/> }
       if hop.flaw is some(flaw) {
         <p class="note flaw"><strong>{flaw_title(flaw)}</strong>{explain_flaw(flaw)}</p>
-      } else if index < desk.border and is_signed(hop, my_servers.marks) {
+      } else if desk.journey.is_lookalike(index) {
         <Lookalike/>
       }
     </div>

@@ -1,5 +1,7 @@
 import test_tabs { css, open_blank_tab, open_tab }
-import ../rules/fixtures { three_hops }
+import ../rules/fixtures {
+  from_another_customer, google_lines, microsoft_lines, paste_of, three_hops,
+}
 
 with test_tabs
 
@@ -113,4 +115,42 @@ test "local times follow the change to summer time, and the wait stays the same"
   expect tab.texts(css(".when > *"))
     == ["00:50:00", "28 Mar 2027", "UTC+1", "03:10:00", "28 Mar 2027", "UTC+2"]
   expect tab.texts(css(".amount")) == ["+1h 20m"]
+}
+
+test "a chosen service is named at its verified hops, and another customer's only claims to be it" {
+  tab = open_tab("/")
+  tab.paste("Paste raw headers", paste_of(from_another_customer("2603:10a6:99::1")))
+  expect tab.count(css(".service")) == 0 and tab.count(css(".mine")) == 5
+  for typed in ["Microsoft 365", "outlook.com, 2603:1080::/25"] {
+    tab.type("Add your servers", typed)
+    tab.press("enter")
+    expect tab.texts(css(".hop.unverified .service")) == ["Claims to be Microsoft 365"]
+    expect tab.texts(css(".service"))[1..] == List.filled(4, Text("Microsoft 365"))
+    expect tab.texts(css(".hop:has(.mine[aria-pressed=true]) .node")) == ["2", "3", "4", "5"]
+    expect tab.count(css(".unverified .mine, .lookalike, .summary .alert")) == 0
+  }
+}
+
+test "a service's hops are only claimed until our own server behind it vouches" {
+  tab = open_tab("/")
+  tab.type("Add your servers", "Microsoft 365, ours.example")
+  tab.press("enter")
+  name = "mb2.prod.outlook.com"
+  last = "from {name} ({name} [IPv6:2603:10a6:20b::14]) by box.ours.example; 17:04:12"
+  tab.paste("Paste raw headers", paste_of(microsoft_lines + [last]))
+  expect tab.count(css(".hop.unverified")) == 5
+  expect tab.texts(css(".service")) == List.filled(4, Text("Claims to be Microsoft 365"))
+  tab.type("Add your servers", "2603:10a6:20b::14")
+  tab.press("enter")
+  expect tab.texts(css(".hop.unverified .node")) == ["1"]
+}
+
+test "a Gmail sender's hop only claims to be Google Workspace, even with google.com marked" {
+  tab = open_tab("/")
+  tab.type("Add your servers", "google workspace, google.com")
+  tab.press("enter")
+  tab.paste("Paste raw headers", paste_of(google_lines))
+  expect tab.texts(css(".service"))
+    == ["Claims to be Google Workspace", "Google Workspace", "Google Workspace"]
+  expect tab.count(css(".lookalike, .summary .alert, .message-id")) == 0
 }

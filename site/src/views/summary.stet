@@ -2,15 +2,13 @@
 import icons { Icon }
 import widgets/toasts
 import ../desk
-import ../my_servers
-import ../rules/marks { is_signed }
 import ../rules/report { write_report }
 import ../rules/verdict { judge, tally }
 import ../rules/wording { length }
 
 pub view Summary() {
   live verdict = judge(desk.journey)
-  live has_lookalike = desk.journey.hops[..desk.border].any(hop => is_signed(hop, my_servers.marks))
+  live has_lookalike = any index in 0..desk.border { desk.journey.is_lookalike(index) }
 
   <section class="panel summary outcome-{@verdict.outcome.name}">
     <div class="postmark" aria-hidden="true">
