@@ -1,6 +1,7 @@
 // Answers the help desk's question: where did the message wait, and whose fault was that?
 import ./journey { Journey }
 import ./remarks { dispute, left_out, too_long_remark }
+import ./services { Service }
 import ./waits { Wait, least_delay, senders_date }
 import ./wording { length }
 
@@ -44,12 +45,13 @@ pub fn judge(journey: Journey) -> Verdict {
 
   delays = journey.every_wait().filter(is_delay)
   wait = delays.max_by(it => it.real) else return without_delay(journey)
-  var detail = blame(wait, journey.border, journey.hops.size)
+  var detail = blame(wait, journey)
   if dispute(wait) is some(doubt) { detail.add(" {doubt}") }
 
   own_delays = journey.waits.filter(it => is_delay(it) and it.from >= journey.border)
   if own_delays.max_by(it => it.real) is some(own) and own != wait {
-    detail.add(" On your own servers, it {account(own, journey)}.")
+    place = service_around(own, journey).map(it => "Inside {it.title}") else "On your own servers"
+    detail.add(" {place}, it {account(own, journey)}.")
   }
 
   Verdict { outcome: :delayed, headline: "It {account(wait, journey)}.", detail }
@@ -127,7 +129,8 @@ fn blind_spots(journey: Journey) -> List<Text> {
   reasons
 }
 
-fn blame(wait: Wait, border: Int, hop_count: Int) -> Text {
+fn blame(wait: Wait, journey: Journey) -> Text {
+  border = journey.border
   if wait.from < border < wait.to {
     return "It reached your servers during that wait, but they recorded no readable time for it."
   }
@@ -136,16 +139,30 @@ fn blame(wait: Wait, border: Int, hop_count: Int) -> Text {
     return "It may have sat in the sender's outbox, or the sender's clock may be wrong."
   }
 
-  if border == hop_count {
+  if border == journey.hops.size {
     return "Mark your servers to see which side of them that was."
   }
 
+  if service_around(wait, journey) is some(service) { return "That was inside {service.title}." }
   if wait.from >= border { return "That was after it reached your servers." }
   if wait.to < border {
     return "That was before it reached your servers, if the unverified times are true."
   }
 
+  if journey.service_at(wait.to) is some(service) {
+    return "That wait ended when {service.title} accepted it. "
+      + "Ask the sender whether earlier tries were turned away."
+  }
+
   "That wait ended when your server accepted it. Its log will show whether it turned away earlier tries."
+}
+
+// Returns the chosen service, if the wait runs only through its verified hops, timed or not.
+fn service_around(wait: Wait, journey: Journey) -> Service? {
+  if wait.from < journey.border { return none }
+  service = try journey.service_at(wait.to)
+  is_inside = every index in wait.from..wait.to { journey.service_at(index) == service }
+  if is_inside { service } else { none }
 }
 
 fn is_delay(wait: Wait) -> Bool { wait.kind() == :delay }

@@ -1,4 +1,4 @@
-import ./fixtures { three_hops }
+import ./fixtures { google_lines, microsoft_lines, paste_of, three_hops }
 import ./journey { read_journey }
 import ./marks { Mark }
 import ./report { write_report }
@@ -16,6 +16,11 @@ fn journey_at(times: List<Text>, sent: Str = "?", border: Int = 0) -> Journey {
 }
 
 fn ours(pasted: Str) -> Journey { read_journey(pasted, [Mark.domain("ours.example")]) }
+
+fn hosted(lines: List<Text>) -> Verdict {
+  marks: List<Mark> = [:service(:microsoft), :service(:google), :domain("ours.example")]
+  judge(read_journey(paste_of(lines), marks))
+}
 
 test "the longest real delay is named, and not the longest wait" {
   journey = journey_at(["01:00", "09:00", "01:00", "01:10", "01:40"])
@@ -189,4 +194,55 @@ test "the delay that's added is chosen and given by its real length" {
   times: List<Text> = ["10:00", "20:00", "10:30", "10:30", "13:30", "12:30"]
   expect judge(journey_at(times, sent: "00:00")).detail
     .ends_with("it waited at least 2h between s4 and s5.")
+}
+
+test "a wait that ended at a service sends her to the sender, and one inside it is added" {
+  var lines = copy microsoft_lines
+  headline = "It waited 9h 2m between out.sender.example and in1.mail.protection.outlook.com."
+  detail = "That wait ended when Microsoft 365 accepted it. "
+    + "Ask the sender whether earlier tries were turned away."
+  expect hosted(lines) == Verdict { outcome: :delayed, headline, detail }
+
+  lines[4] = lines[4].replace("17:04:11", "19:34:09")
+  inside = "waited 2h 30m between mb1.prod.outlook.com and mb2.prod.outlook.com."
+  expect hosted(lines).headline == headline
+  expect hosted(lines).detail == "{detail} Inside Microsoft 365, it {inside}"
+
+  lines[0] = lines[0].replace("08:02:07", "17:04:00")
+  expect hosted(lines).headline == "It {inside}"
+  expect hosted(lines).detail == "That was inside Microsoft 365."
+  expect read_journey(paste_of(lines), [Mark.service(:microsoft)]).overall.map(length)
+    == "2h 30m 9s"
+}
+
+test "a delay is inside a service only while that's chosen" {
+  expect hosted(google_lines) == Verdict {
+    outcome: :delayed,
+    headline: "It waited 39m 58s between mx.google.com and 2002:a05:7300::1.",
+    detail: "That was inside Google Workspace.",
+  }
+
+  expect judge(read_journey(paste_of(google_lines), [Mark.domain("google.com")])).detail
+    == "That was after it reached your servers."
+}
+
+test "a delay isn't inside a service if any other server had the message during it" {
+  other = each("box.ours.example", "a.google.com")
+  for at in 0..=3 {
+    names = List.filled_by(3, i => if i == at { other } else { "a.outlook.com" })
+    lines: List<Text> = ["by {names[0]}; 10:00", "by {names[1]}; ?", "by {names[2]}; 11:00"]
+    (blamed, added) = if at == 3 {
+      ("That was inside Microsoft 365.", " Inside Microsoft 365, it waited 1h")
+    } else {
+      ("That was after it reached your servers.", " On your own servers, it waited 1h")
+    }
+
+    expect hosted(lines).detail == blamed
+    expect hosted(["by out.sender.example; 01:00"] + lines).detail.contains(added)
+  }
+}
+
+test "a delay among another customer's hops isn't said to be inside the service" {
+  expect hosted(["by a.google.com; 01:00"] + google_lines[..2]).detail
+    == "That was before it reached your servers, if the unverified times are true."
 }
