@@ -11,7 +11,9 @@ import ../rules/services { Service }
 pub view MyServers() {
   var search = ""
   live unchosen = Service.all.filter(service => not my_servers.marks.has(:service(service)))
-  live possible = @unchosen.map(service => Text(service.title)) + possible_marks(desk.journey.hops)
+
+  // Enter picks the first suggestion, so the message's own servers come before the services.
+  live possible = possible_marks(desk.journey.hops) + @unchosen.map(service => Text(service.title))
   live offered = @possible.filter(it => it.lower_ascii().contains(@search.trim().lower_ascii()))
 
   <section class="panel stack my-servers">

@@ -182,3 +182,12 @@ test "an address isn't offered for marking when the entrance would still not vou
   )
   expect tab.count(css(".lookalike button")) == 0
 }
+
+test "typing a server whose name is part of a service's doesn't choose the service" {
+  tab = open_tab("/")
+  tab.type("Paste raw headers", "Received: by work")
+  tab.type("Add your servers", "work")
+  tab.press("enter")
+  tab.press("enter")
+  expect tab.stored(:local, "my-servers") == `{"entries":["work"]}`
+}
