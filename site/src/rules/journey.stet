@@ -7,7 +7,7 @@ import ./marks { Mark, chosen_service, is_signed }
 import ./services { Service }
 import ./sightings { misses_no_address }
 import ./stamp { Reading, read_time }
-import ./trust { find_border, is_from_stranger }
+import ./trust { find_border, is_chosen_entrance, is_from_own_server, is_from_stranger }
 import ./waits {
   Wait, are_in_step, counts_in_full, head_start, is_weighed, measure, overall, run_forward,
   senders_date,
@@ -58,6 +58,10 @@ pub fn read_journey(pasted: Str, marks: [Mark]) -> Journey {
 
   claim every i, hop in result.hops {
     if is_from_stranger(hop, marks) { result.border >= i }
+  }
+
+  claim every i, hop in result.hops {
+    if is_chosen_entrance(hop, marks) and result.border < i { is_from_own_server(hop, marks) }
   }
 
   // A line that was left out may be the one that names a stranger, so none below it is verified.

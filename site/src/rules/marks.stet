@@ -31,6 +31,8 @@ pub fn Mark.covers(self, host: Host) -> Bool {
       and (name.size == domain.size or name[name.size - domain.size - 1] == '.')
   }
 
+  claim if self is :service(_) { not result }
+
   match (self, host) {
     (:domain(domain), :name(name)) =>
       name == domain or (domain.has('.') and name.ends_with(".{domain}"))
@@ -48,6 +50,10 @@ pub fn is_signed(hop: Hop, marks: [Mark]) -> Bool {
 
 // Returns the hop's service, if the technician has said that her mail is on it.
 pub fn chosen_service(hop: Hop, marks: [Mark]) -> Service? {
+  claim every service: Service {
+    (result == service) == (hop.service() == service and marks.has(:service(service)))
+  }
+
   Service.all.first_where(service => marks.has(:service(service)) and hop.service() == service)
 }
 

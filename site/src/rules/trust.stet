@@ -28,6 +28,20 @@ pub fn find_border(hops: [Hop], marks: [Mark]) -> Size {
     if is_from_stranger(hop, marks) { result >= i }
   }
 
+  // No choice excuses an outside address that isn't the hop's own service's, whatever its names.
+  claim every i, hop in hops {
+    every seen in hop.sightings {
+      if is_outsider(seen.address, seen.lookup, marks) and result < i {
+        is_hosted(hop, marks) and service_of(:address(seen.address)) == hop.service()
+      }
+    }
+  }
+
+  // Trust passes an entrance only toward a marked server that's outside the service.
+  claim every i, hop in hops {
+    if is_chosen_entrance(hop, marks) and result < i { is_from_own_server(hop, marks) }
+  }
+
   // Trust doesn't reach across what wasn't read.
   claim every i in result..hops.size { hops[i].flaw is none and not hops[i].is_below_stray }
 
@@ -54,7 +68,9 @@ pub fn last_break(hops: [Hop], marks: [Mark]) -> Size? {
 
 // Says whether a hop got the message from its own machine, its own network or a marked server.
 fn vouches(hop: Hop, marks: [Mark]) -> Bool {
-  spec is_sound = hop.flaw is none and not (hop.is_below_stray or is_from_stranger(hop, marks))
+  spec is_sound = hop.flaw is none
+    and not (hop.is_below_stray or is_from_stranger(hop, marks))
+    and (not is_chosen_entrance(hop, marks) or is_from_own_server(hop, marks))
   spec has_no_address = hop.sender is some(sender) and sender.address is none
   claim if not has_no_address { result == is_sound }
   claim if has_no_address {
@@ -125,14 +141,65 @@ spec fn is_reached(hops: [Hop], index: Int, marks: [Mark]) -> Bool {
 
 // One stranger's address is enough, even if the line was read as naming another sender.
 pub spec fn is_from_stranger(hop: Hop, marks: [Mark]) -> Bool {
-  if hop.sightings.any(seen => is_stranger(seen.address, seen.lookup, marks)) { return true }
+  if hop.sightings.any(seen => is_stranger(seen.address, seen.lookup, hop, marks)) { return true }
   sender = hop.sender else return false
-  sender.address is some(address) and is_stranger(address, sender.lookup, marks)
+  sender.address is some(address) and is_stranger(address, sender.lookup, hop, marks)
 }
 
-// A stranger has an outside address, and neither that nor the name it was looked up as is marked.
-spec fn is_stranger(address: Addr, lookup: Host?, marks: [Mark]) -> Bool {
-  if lookup is some(name) and is_marked(name, marks) { return false }
+// A stranger is an outsider. But where a choice bears on a service's address, it's a stranger's
+// unless it's marked, or a hop of that same service recorded it.
+spec fn is_stranger(address: Addr, lookup: Host?, hop: Hop, marks: [Mark]) -> Bool {
+  if service_of(:address(address)) is some(owner)
+      and (marks.has(:service(owner)) or is_hosted(hop, marks)) {
+    is_inside = hop.service() == owner and not hop.is_address_a_greeting()
+    return not (is_inside or is_known(address, lookup, marks))
+  }
+
+  is_outsider(address, lookup, marks)
+}
+
+spec fn is_outsider(address: Addr, lookup: Host?, marks: [Mark]) -> Bool {
   if address.scope() is :loopback | :private | :link_local { return false }
-  not is_marked(:address(address), marks)
+  not is_known(address, lookup, marks)
+}
+
+// The address is marked, or the name that it was looked up as is.
+spec fn is_known(address: Addr, lookup: Host?, marks: [Mark]) -> Bool {
+  is_marked(:address(address), marks) or (lookup is some(name) and is_marked(name, marks))
+}
+
+spec fn is_hosted(hop: Hop, marks: [Mark]) -> Bool {
+  hop.service() is some(service) and marks.has(:service(service))
+}
+
+pub spec fn is_chosen_entrance(hop: Hop, marks: [Mark]) -> Bool {
+  hop.server is some(server)
+    and service_of(server) is some(service)
+    and marks.has(:service(service))
+    and service.is_entrance(server)
+}
+
+// The hop recorded an address. By every reading of its line, the sender is marked, and has no name
+// or address of the hop's own service.
+pub spec fn is_from_own_server(hop: Hop, marks: [Mark]) -> Bool {
+  sender = hop.sender else return false
+  address = sender.address else return false
+  if sender.greeting is some(greeting) and service_of(greeting) == hop.service() { return false }
+  not hop.is_address_a_greeting()
+    and is_own_server(address, sender.lookup, hop, marks)
+    and every seen in hop.sightings { is_own_server(seen.address, seen.lookup, hop, marks) }
+}
+
+spec fn is_own_server(address: Addr, lookup: Host?, hop: Hop, marks: [Mark]) -> Bool {
+  if lookup is some(name) and service_of(name) == hop.service() { return false }
+  is_known(address, lookup, marks) and service_of(:address(address)) != hop.service()
+}
+
+// With no service chosen, the table plays no part in who's marked or who vouches.
+pub proof fn unchosen_services_change_nothing(hop: Hop, marks: [Mark], seen: Sighting) {
+  require every mark in marks { mark is not :service(_) }
+  claim is_signed(hop, marks) == hop.hosts().any(host => is_marked(host, marks))
+  claim not is_chosen_entrance(hop, marks)
+  claim is_stranger(seen.address, seen.lookup, hop, marks)
+    == is_outsider(seen.address, seen.lookup, marks)
 }
