@@ -9,7 +9,7 @@ import ./services { Service, service_of }
 import ./sightings { Sighting }
 
 // A hop is ordinary unless it belongs to a service that's chosen.
-type Role = ordinary | inner(Service) | entrance(Service)
+type Role = ordinary | inner(service: Service, is_address_a_greeting: Bool) | entrance(Service)
 
 // Returns the first verified hop, or `hops.size` if there's none. All before it are unverified.
 pub fn find_border(hops: [Hop], marks: [Mark]) -> Size {
@@ -91,15 +91,16 @@ fn vouches(hop: Hop, marks: [Mark]) -> Bool {
   hop.has_only_greeting and (greeting.is_loopback() or is_marked(greeting, marks))
 }
 
-fn role(hop: Hop, marks: [Mark]) -> Role {
+fn role_of(hop: Hop, marks: [Mark]) -> Role {
   (some(service), some(server)) = (chosen_service(hop, marks), hop.server) else return :ordinary
-  if service.is_entrance(server) { :entrance(service) } else { :inner(service) }
+  if service.is_entrance(server) { return :entrance(service) }
+  :inner(service, hop.is_address_a_greeting())
 }
 
 // No mark makes an entrance vouch if it recorded no address, or if its sender may be another
 // customer of the same service.
 fn is_shut_entrance(hop: Hop, marks: [Mark]) -> Bool {
-  :entrance(service) = role(hop, marks) else return false
+  :entrance(service) = role_of(hop, marks) else return false
   sender = hop.sender else return true
   if sender.address is none or hop.is_address_a_greeting() { return true }
   sender.hosts().any(host => service_of(host) == service) or hop.sightings.any(seen => {
@@ -115,21 +116,22 @@ pub fn address_to_mark(hop: Hop, marks: [Mark]) -> Addr? {
 
 // Returns an address that the hop may have got the message from, and that isn't the technician's.
 fn outside_address(hop: Hop, marks: [Mark]) -> Addr? {
+  role = role_of(hop, marks)
   if hop.sender?.address is some(address) {
-    if not is_ours(Sighting { address, lookup: hop.sender?.lookup }, hop, marks) { return address }
+    if not is_ours(Sighting { address, lookup: hop.sender?.lookup }, role, marks) { return address }
   }
 
-  hop.sightings.last_where(seen => not is_ours(seen, hop, marks))?.address
+  hop.sightings.last_where(seen => not is_ours(seen, role, marks))?.address
 }
 
-fn is_ours(seen: Sighting, hop: Hop, marks: [Mark]) -> Bool {
+fn is_ours(seen: Sighting, role: Role, marks: [Mark]) -> Bool {
   if seen.lookup is some(name) and is_marked(name, marks) { return true }
   if is_marked(:address(seen.address), marks) { return true }
 
   // Google's addresses also read as private, so a service's are settled first.
-  match (role(hop, marks), service_of(:address(seen.address))) {
+  match (role, service_of(:address(seen.address))) {
     (:entrance(_), _) => false
-    (:inner(service), some(owner)) => owner == service and not hop.is_address_a_greeting()
+    (:inner(service, is_greeting), some(owner)) => owner == service and not is_greeting
     (:ordinary, some(owner)) if marks.has(:service(owner)) => false
     else => is_internal(seen.address)
   }

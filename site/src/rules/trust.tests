@@ -300,6 +300,11 @@ test "the choice makes no greeting or looked-up name vouch in an inner hop's lin
   expect border(lines, [microsoft]) == expected
 }
 
+test "a line with a megabyte of a service's addresses is judged in time" {
+  line = "from {"2603:1080::1 ".repeat(75_000)}by b.outlook.com"
+  expect border(["by a.outlook.com", line], [microsoft]) == 0
+}
+
 test "a hop is a service's by what the ladder calls it, and not by the address beside that" {
   expect border(["by mx.theirs.example (2603:10a6::1)"], [microsoft]) == 1
   expect border(["by [IPv6:2603:10a6::1]"], [microsoft]) == 0
