@@ -95,6 +95,7 @@ pub fn read_journey(pasted: Str, marks: [Mark]) -> Journey {
   // The first time is that of the first timed hop, which keeps the proof of the head start quick.
   prove times.find_where(time => time is not none)
     == hops.find_where(hop => hop.time is :readable(_))
+  prove is_head_start(head_start(origin.time.instant(), times), origin.time, hops)
   Journey {
     origin,
     hops,
