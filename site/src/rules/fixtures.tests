@@ -16,6 +16,13 @@ pub const google_lines: List<Text> = [
   "by 2002:a05:7300::1 with SMTP id m4csp1; 10:40:00",
 ]
 
+// These follow `microsoft_lines`, two and a half hours later.
+pub const later_microsoft_lines: List<Text> = [
+  "from mb2.prod.outlook.com (2603:10a6:20b::14) by mb3.prod.outlook.com; 19:34:11",
+  "from mb3.prod.outlook.com (2603:10a6:20b::15) by mb4.prod.outlook.com; 19:34:11",
+  "from mb4.prod.outlook.com (2603:10a6:20b::16) by mb5.prod.outlook.com; 19:34:11",
+]
+
 pub fn from_another_customer(address: Str) -> List<Text> {
   var lines = microsoft_lines
   lines[0] = "from s1.prod.outlook.com ([fe80::1]) by s2.prod.outlook.com with mapi; 08:02:07"
