@@ -40,3 +40,18 @@ fn routine_service(journey: Journey, index: Int) -> Service? {
 fn time_at(journey: Journey, index: Int) -> Int {
   journey.hops[index].time.instant() else panic("every hop in a run has a time")
 }
+
+// Says what the ladder leaves out. `opened` has the first hop of each run that's open.
+pub data Folds { runs: List<Run>, opened: List<Int> }
+
+pub fn Folds.run_at(self, index: Int) -> Run? {
+  @runs.first_where(run => run.first <= index <= run.last)
+}
+
+pub fn Folds.hides_hop(self, index: Int) -> Bool {
+  @run_at(index) is some(run) and not @opened.has(run.first)
+}
+
+pub fn Folds.hides_wait_before(self, index: Int) -> Bool {
+  @hides_hop(index) and @run_at(index)?.first != index
+}

@@ -4,7 +4,7 @@
 .row { gap: 0.1rem 0.5rem }
 .server, .when strong { font: 700 0.98rem/1.8rem var(--font-code) }
 .lookalike .link { white-space: normal; text-align: start }
-.origin h3 { font-size: 1.1rem; line-height: 1.8rem }
+.origin h3, .run h3 { font-size: 1.1rem; line-height: 1.8rem }
 .written, .when small { color: var(--muted-foreground) }
 .when { display: grid; align-content: start; padding-top: 0.7rem; text-align: end }
 

@@ -1,12 +1,14 @@
 // The ladder's rungs, each of which is one machine's claim to have had the message at some time.
 import icons { Icon }
 import ../desk
+import ../folding
 import ../my_servers
 import ../rules/hop { Hop }
 import ../rules/remarks { explain_break, explain_flaw, flaw_title, name_service }
+import ../rules/runs { Run }
 import ../rules/stamp { Reading }
 import ../rules/trust { address_to_mark, last_break }
-import ../rules/wording { clock, day, zone_label }
+import ../rules/wording { clock, day, length, zone_label }
 import ../shown_zone
 import ./evidence { Evidence }
 import ./marking { MarkHop }
@@ -59,6 +61,32 @@ pub view HopRung(index: Int, hop: Hop) {
       } else if desk.journey.is_lookalike(index) {
         <Lookalike/>
       }
+    </div>
+  </li>
+}
+
+// Stands for a run's hops while they're folded, and heads them while they're shown.
+pub view RunRung(run: Run) {
+  live is_open = not folding.folds.hides_hop(run.first)
+
+  <li class="run">
+    <When time={desk.journey.hops[run.first].time}/>
+    <div class="rail"><span class="node"><Icon name={icons.layers}/></span></div>
+    <div class="body">
+      <h3 id="run-{run.first + 1}">
+        "Hops {run.first + 1} to {run.last + 1}, inside {run.service.title}"
+      </h3>
+      <div class="row">
+        <p class="muted">"Passed through in {length(run.seconds)}"</p>
+        <button
+          class="link"
+          aria-describedby="run-{run.first + 1}"
+          aria-expanded={@is_open}
+          on.click={if @is_open { folding.close(run) } else { folding.open(run) }}
+        >
+          if @is_open { "Hide {run.hop_count()} hops" } else { "Show {run.hop_count()} hops" }
+        </button>
+      </div>
     </div>
   </li>
 }

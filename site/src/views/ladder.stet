@@ -1,11 +1,12 @@
 // The ladder has a rung for each hop, with the waits between them.
 import icons { Icon }
 import ../desk
+import ../folding
 import ../rules/hop { Hop }
 import ../rules/wording { length, signed_length }
 import ../shown_zone { Zone }
 import ./gap { Gap }
-import ./hop_rung { HopRung, OriginRung }
+import ./hop_rung { HopRung, OriginRung, RunRung }
 
 pub view Ladder() {
   <section class="panel ladder">
@@ -22,9 +23,12 @@ pub view Ladder() {
         <Gap index={0}/>
       }
       for index, hop in desk.journey.hops key index {
-        if index > 0 { <Gap index={index}/> }
+        if index > 0 and not folding.folds.hides_wait_before(index) { <Gap index={index}/> }
         if index == desk.border { <Border hop={hop}/> }
-        <HopRung key={hop.field.value} index={index} hop={hop}/>
+        if folding.folds.run_at(index) is some(run) and run.first == index { <RunRung run={run}/> }
+        if not folding.folds.hides_hop(index) {
+          <HopRung key={hop.field.value} index={index} hop={hop}/>
+        }
       }
     </ol>
     <Sum/>

@@ -124,6 +124,7 @@ test "a chosen service is named at its verified hops, and another customer's onl
   for typed in ["Microsoft 365", "outlook.com, 2603:1080::/25"] {
     tab.type("Add your servers", typed)
     tab.press("enter")
+    tab.click("Show 4 hops")
     expect tab.texts(css(".hop.unverified .service")) == ["Claims to be Microsoft 365"]
     expect tab.texts(css(".service"))[1..] == List.filled(4, Text("Microsoft 365"))
     expect tab.texts(css(".hop:has(.mine[aria-pressed=true]) .node")) == ["2", "3", "4", "5"]

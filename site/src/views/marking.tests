@@ -119,6 +119,7 @@ test "a service is offered in place of its domain, and is then kept and removed 
   expect tab.texts(css(".hop.unverified .node")) == ["1"]
   expect tab.has_text(css(".border"), "from 93.184.216.34.")
   expect tab.count(css(".my-servers .primary, .lookalike, .summary .alert")) == 0
+  tab.click("Show 4 hops")
   expect tab.attribute("Hop 3 is mine", "aria-pressed") == "true"
   tab.click("Hop 3 is mine")
   expect tab.is_visible("Unmarked Microsoft 365") and tab.count(css(".hop.unverified")) == 5

@@ -1,6 +1,7 @@
 // Draws the journey as a railway graph does, with the stops down the side and time running across.
 // A delay is a long run to the right, and a wrong clock makes the line double back.
 import ../desk
+import ../folding
 import ../rules/remarks
 import ../rules/scale { Scale, scale_for }
 import ../rules/waits { Kind }
@@ -17,7 +18,7 @@ pub view Timeline() {
           class="plain stop"
           class.unverified={index < desk.border}
           aria-label="Go to hop {index + 1}, {hop.label()}"
-          on.click={Window.focus("hop-{index + 1}")}
+          on.click={go_to(index)}
         >
           <span><b>"{index + 1} "</b>{hop.label()}</span>
         </button>
@@ -25,6 +26,11 @@ pub view Timeline() {
       <Plot scale={scale}/>
     </div>
   </section>
+}
+
+fn go_to(index: Int) {
+  if folding.folds.run_at(index) is some(run) { folding.open(run) }
+  Window.focus("hop-{index + 1}")
 }
 
 view Legend() {
