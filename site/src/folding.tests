@@ -151,6 +151,15 @@ test "a hop with no readable time isn't folded" {
   expect ladder(tab) == ["1", "+9h 2m", border, "2", "?", "3", "+2s", "4", "+2s", "5"]
 }
 
+test "a closed run says that its clocks disagree or its names don't match" {
+  tab = open_message(ordinary.replace("17:04:11", "17:04:04").replace("in1.prod.outlook", "other"))
+  expect ladder(tab) == folded
+  expect tab.texts(css(".run .row > *"))
+    == ["Passed through in −3s", "Clocks disagree", "Names don't match", "Show 4 hops"]
+  tab.resize(340, 700)
+  expect not tab.overflows_horizontally(css("html"))
+}
+
 test "nothing is folded while no service is chosen" {
   tab = open_message(ordinary, servers: "outlook.com, 2603:1080::/25")
   expect ladder(tab) == folded[..3] + inner

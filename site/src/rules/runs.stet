@@ -1,6 +1,8 @@
 // A run is a stretch of a service's routine hops, which the ladder folds into one rung.
 import ./journey { Journey }
+import ./remarks { title }
 import ./services { Service }
+import ./waits { Kind }
 
 const fewest_hops = 3
 
@@ -8,6 +10,14 @@ const fewest_hops = 3
 pub data Run { key first: Size, last: Size, service: Service, seconds: Int }
 
 pub fn Run.hop_count(self) -> Int { @last - @first + 1 }
+
+// A wrong clock or a name that doesn't match doesn't end a run, so its rung has to own up to them.
+pub fn Run.warnings(self, journey: Journey) -> List<Text> {
+  kinds = journey.waits.filter(wait => @first < wait.to <= @last).map(wait => wait.kind())
+  clocks = Kind.all.filter(kind => kind != :prompt and kinds.has(kind)).map(it => Text(title(it)))
+  has_mismatch = any index in @first + 1..=@last { journey.handoff_to(index).is_mismatch() }
+  if has_mismatch { clocks + ["Names don't match"] } else { clocks }
+}
 
 pub fn find_runs(journey: Journey) -> List<Run> {
   delayed = Set.of(journey.every_wait().filter(wait => wait.kind() == :delay).map(wait => wait.to))

@@ -49,6 +49,26 @@ test "verified hops of a service that isn't chosen are no run" {
   expect journey.border == 1 and find_runs(journey) == []
 }
 
+test "a run warns of the clocks and names between its hops, and not of those on either side" {
+  (from, to, expected) = each(
+    ("17:04:11", "17:04:04", "Clocks disagree"),
+    ("17:04:08", "18:04:08", "Probably a clock, Clocks disagree"),
+    ("from in1.prod.outlook.com", "from in1.other.example", "Names don't match"),
+    (
+      "from mb1.prod.outlook.com (2603:10a6:20b::13)",
+      "from x.example (2603:10a6::1)",
+      "Names don't match",
+    ),
+    ("08:02:07", "18:02:07", ""),
+    ("from out.sender.example", "from out.other.example", ""),
+    ("17:04:12", "17:04:10", ""),
+    ("from mb2.prod.outlook.com", "from mb2.other.example", ""),
+  )
+  last = "from mb2.prod.outlook.com (10.0.0.1) by box.ours.example; 17:04:12"
+  journey = journey_of(paste_of(microsoft_lines + [last]).replace(from, to), [microsoft])
+  expect find_runs(journey).map(run => run.warnings(journey).join(", ")) == [expected]
+}
+
 table Server | host: Str          | service: Str {
   outlook    | "mb.outlook.com"   | "Microsoft 365"
   office     | "mb.office365.com" | "Microsoft 365"

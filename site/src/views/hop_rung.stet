@@ -78,6 +78,7 @@ pub view RunRung(run: Run) {
       </h3>
       <div class="row">
         <p class="muted">"Passed through in {length(run.seconds)}"</p>
+        for warning in run.warnings(desk.journey) { <span class="badge warning">{warning}</span> }
         <button
           class="link"
           aria-describedby="run-{run.first + 1}"
