@@ -20,10 +20,27 @@ pub fn Run.warnings(self, journey: Journey) -> List<Text> {
 }
 
 pub fn find_runs(journey: Journey) -> List<Run> {
+  claim every run in result { is_run(run, journey) }
+  claim every i in 1..result.size { result[i - 1].last < result[i].first }
+  claim misses_none(result, journey, journey.hops.size)
+
   delayed = Set.of(journey.every_wait().filter(wait => wait.kind() == :delay).map(wait => wait.to))
+  prove every i: Int { delayed.has(i) == follows_delay(journey, i) }
   var runs = List<Run>()
   var first: Size = 0
   for last in 0..journey.hops.size {
+    invariant first == last or first < last < journey.hops.size
+    invariant every run in runs { is_run(run, journey) and run.last < first }
+    invariant every i in 1..runs.size { runs[i - 1].last < runs[i].first }
+    invariant misses_none(runs, journey, first)
+    invariant every i in first + 1..=last {
+      routine_service(journey, i) == routine_service(journey, first) and not delayed.has(i)
+    }
+
+    invariant if 0 < first < journey.hops.size {
+      routine_service(journey, first - 1) != routine_service(journey, first) or delayed.has(first)
+    }
+
     next = last + 1
     service = routine_service(journey, last)
     goes_on = next < journey.hops.size
@@ -64,4 +81,52 @@ pub fn Folds.hides_hop(self, index: Int) -> Bool {
 
 pub fn Folds.hides_wait_before(self, index: Int) -> Bool {
   @hides_hop(index) and @run_at(index)?.first != index
+}
+
+// A run has three or more routine hops, and can't be made longer at either end.
+spec fn is_run(run: Run, journey: Journey) -> Bool {
+  run.last - run.first >= 2
+    and is_routine(journey, run.first, run.last, run.service)
+    and not is_routine(journey, run.first - 1, run.last, run.service)
+    and not is_routine(journey, run.first, run.last + 1, run.service)
+    and journey.hops[run.first].time is :readable(start)
+    and journey.hops[run.last].time is :readable(end)
+    and run.seconds == end.instant - start.instant
+}
+
+// The hops are verified, belong to one chosen service, have readable times, and have no delay
+// between them.
+spec fn is_routine(journey: Journey, first: Int, last: Int, service: Service) -> Bool {
+  journey.border <= first <= last < journey.hops.size
+    and journey.marks.has(:service(service))
+    and every i in first + 1..=last { not follows_delay(journey, i) }
+    and every i in first..=last {
+      journey.hops[i].service() == service and journey.hops[i].time is :readable(_)
+    }
+}
+
+spec fn follows_delay(journey: Journey, index: Int) -> Bool {
+  (journey.head_start is some(start) and start.to == index and start.kind() == :delay)
+    or journey.waits.any(wait => wait.to == index and wait.kind() == :delay)
+}
+
+// Any three routine hops in a row are in one run, if they begin before `end`.
+spec fn misses_none(runs: [Run], journey: Journey, end: Int) -> Bool {
+  every start in 0..end {
+    every service: Service {
+      if is_routine(journey, start, start + 2, service) {
+        runs.any(run => run.first <= start and start + 2 <= run.last)
+      }
+    }
+  }
+}
+
+// Whichever runs are open, no delay or unverified hop is hidden. With all of them open, nothing is.
+pub proof fn folding_loses_nothing(journey: Journey, opened: List<Int>, index: Int) {
+  spec folds = Folds { runs: find_runs(journey), opened }
+  claim if index < journey.border { not folds.hides_hop(index) }
+  claim if journey.wait_before(index)?.kind() == :delay { not folds.hides_wait_before(index) }
+  claim if folds.runs.all(run => opened.has(run.first)) {
+    not folds.hides_hop(index) and not folds.hides_wait_before(index)
+  }
 }
