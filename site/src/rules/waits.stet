@@ -77,6 +77,7 @@ pub fn measure(times: [Instant?], border: Size = 0, sent: Instant? = none) -> Li
       (waits.first()?.from else from) == times.find_where(it => it is not none)
     }
 
+    // If no time is missing, each hop so far has a wait to the next.
     invariant if are_readable(times) { waits.size == max(0, to - 1) and are_in_step(waits) }
 
     end = time else continue
@@ -136,6 +137,7 @@ fn uncontradicted(start: Instant, end: Instant, earlier: [Instant?], later: [Ins
 
   var left = start, arrived = end
   for i, time in earlier {
+    // `left` is the latest time so far that isn't too far out to count.
     invariant is_departure(left, start, end, earlier[..i])
 
     if time is some(seen) and seen <= end + ordinary_drift { left = max(left, seen) }
