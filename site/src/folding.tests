@@ -144,6 +144,14 @@ test "two runs have the delay between them, and open separately" {
   expect ladder(tab) == folded + ["+2h 30m", "6", "0s", "7"]
 }
 
+test "a run can begin at the first hop, below a delay since the sender's date" {
+  lines = List.filled_by(3, i => "by 2002:a05:7300::{i + 1} with SMTP; 10:00:0{i}")
+  dated = "{paste_of(lines)}\nDate: 5 Jan 2027 09:40:00 +0000"
+  tab = open_message(dated, servers: "Google Workspace")
+  expect ladder(tab) == ["+20m", border, "Hops 1 to 3, inside Google Workspace"]
+  expect tab.texts(css(".when strong")) == ["09:40:00", "10:00:00"]
+}
+
 test "a hop with no readable time isn't folded" {
   tab = open_message(ordinary.replace("5 Jan 2027 17:04:11 +0000", "soon"))
   expect ladder(tab) == ["1", "+9h 2m", border, two_to_four, "?", "5"]
