@@ -74,3 +74,63 @@ I saw each of these too. They follow a stated rule or limit, or may be deliberat
 - **A slow clock on her gateway reads as a delay,** with a sentence that says to check it. China's `CST` gave a delay of 14h, with only the ladder's hint about time zones.
 - **A short domain under a country's code gives a false mismatch.** From smtp.web.de to mout.web.de is "A hop may be missing, renamed or forged."
 - **A one-word name hides a mismatch.** A forged `by mailbox`, followed by `from mailbox (vps.evil.example [93.184.216.34])`, shows none. The hop does stay shaded.
+
+## 8 January 2027, second review, at defac81
+
+I used the built page in Chromium, and looked where the review above didn't. I tried about 70 styles of Received line, including local filters' and delivery agents', and subjects in eight character sets. I dropped files with other line ends and encodings, an mbox, two files at once, and forwards on either side of 1 MB. I also tried dragged text, printing, dark mode, high contrast, odd and repeated marks, several Undos in a row, and damaged or full storage. All the headers were made up, and the servers' styles are from memory.
+
+I found no panic in 7,384 random edits of five messages, and no new way to get a stranger's line verified. The code hasn't changed since the review above, so its bugs are still open.
+
+### Bugs, worst first
+
+Each starts from the same paste as the bugs above, with ours.example marked, and writes times in the same way.
+
+1. **A folded field with a line of only a space ends the headers, and nine hours become "No delay".** Add these four lines at the end, with one space in place of `␣`. Then add an empty line and a body, and drop it as an .eml file.
+
+       X-Ham-Report: Not spam.
+       ␣
+        Content preview: hello
+       Date: 01:00:00
+
+   *Right:* "It waited 9h between the sender and out.sender.example", as it says without the `␣` line. Only an empty line ends a message's headers. RFC 5322 has readers accept a line of white space inside a field (sections 4 and 4.2), and spam filters' reports can have one. Unlike the stray blank line in the review above, this is the message just as it was delivered.
+
+   *Seen:* "The headers show no delay", with no Date and no warning. With that field pasted straight after the top line instead, there's one hop, "Not timed", and "2 Received lines were left out".
+
+2. **A file's Received lines past its first megabyte are dropped with no warning.** Make a forward from bob@ours.example, with two prompt hops of its own. Its first part is a picture, as 14,000 lines of 76 letters. Its second is the paste as `message/rfc822`, with hop 1 at 01:00:00. Drop that file, which is 1.08 MB.
+
+   *Right:* "Not timed" and "3 Received lines were left out". That's what the page says when the same text is pasted, or when the file's picture has 12,000 lines. README.md says that the page warns of lines left out, and gives no limit for files.
+
+   *Seen:* "The headers show no delay", about Bob's forward. Nothing says that the file was cut short, and the late message isn't in the field.
+
+3. **A local step in OpenSMTPD's style makes her own gateway "perhaps forged".** Replace the top line with `Received: from localhost (mx.ours.example [local]) by mx.ours.example (OpenSMTPD) with ESMTPA id 1; 19:00:02`.
+
+   *Right:* 2 of 3 hops verified, and "That was after it reached your servers", as with `from localhost (localhost)`. By README.md, a hop with no address vouches if its greeting is `localhost`, "with nothing beside it but a note that the connection was local".
+
+   *Seen:* 1 of 3 verified, and "An unverified hop bears one of your names. It may be forged." The nine hours on her own machine are put before the border: "That wait ended when your server accepted it. Its log will show whether it turned away earlier tries." Marking localhost and 127.0.0.1 too changes nothing.
+
+4. **The printed page lacks the warning that lines were left out.** Set hop 1 to 01:00:00 and hop 3 to 10:05:01, and put an empty line above hop 1's. Then view the page with its print styles.
+
+   *Right:* "1 Received line was left out", as on the screen and in the report. README.md says that the page warns of such lines, and means it to be printed. The missing line is the one that shows a wait of nine hours.
+
+   *Seen:* "It waited 5m between mx.ours.example and box.ours.example. That was after it reached your servers", with "Overall 5m" and "Verified hops 2 of 2". Nothing says that a line is missing.
+
+5. **Headers that are pasted into "Your servers" can be saved.** Paste the three Received lines there, with a tab after each `Received:`, or a no-break space as text from a web page may have. Then reload.
+
+   *Right:* nothing is saved, as happens with a plain space. README.md says that "the headers are never sent or saved".
+
+   *Seen:* every name, address and time in them is in the browser's storage, as entries in her list, with no warning. So were the address and the subject from `From:⇥boss@a.example` and `Subject:⇥Layoffs, Friday`, where `⇥` is a tab.
+
+### For the owner to decide
+
+I saw each of these too. They follow a stated rule or limit, or may be deliberate, but each could mislead a technician.
+
+- **The page can offer the sender's domain as hers.** Mark nothing, and rename her two servers `gateway` and `mailbox`. The button reads "Mark sender.example as mine", and pressing it verifies all three hops.
+- **qmail-scanner's line leads her to mark a stranger.** With a top line of `from 93.184.216.34 by mx.ours.example (envelope-from <a@sender.example>, uid 89) with qmail-scanner-2.08`, her gateway "may be forged". The cure that's offered is "I know that 93.184.216.34 is mine", which is the sender's address.
+- **Exim's local step reads as a forgery.** A top line of `from mail by mx.ours.example with spam-scanned`, where `mail` is a user, shades her gateway and gives "A hop may be missing, renamed or forged". A delay in her filter is then put before the border.
+- **A delay inside Google can be sent to the sender.** Choose Google Workspace, and let the message pass mx.google.com, `2002:a05:6214::2`, and nine hours later mx.google.com again, from mail-sor-f69.google.com, as a group's mail may. The verdict says "Ask the sender whether earlier tries were turned away", and Google's two names are a mismatch.
+- **A whole message that's dragged into the field as text is added to what's there,** though pasting it replaces that. Two prompt messages gave "It waited 8h 59m 58s".
+- **Marking a private range raises false alarms.** With 10.0.0.0/8 marked, a sender's honest `by out.sender.example (10.1.1.1)` "bears one of your names. It may be forged."
+- **Courier's times can't be read,** since it writes `id 0000000000012345.000000005F5E1000.00001234` after them. With that on her gateway, nine hours on her own servers are "between out.sender.example and box.ours.example".
+- **A qmail gateway that writes `by 0`** is shaded, and gives the mismatch "0 had it".
+- **Some mistaken marks aren't pointed out.** `O365`, `Gmail`, `10.0.0.x`, `'ours.example'` and a name that ends in a zero-width space are all accepted as names.
+- **A mark that can't be saved looks saved.** With the browser's storage full, it takes effect, but isn't stored, and nothing says so.
