@@ -1,4 +1,5 @@
 import test_tabs { css, open_tab }
+import ./rules/fixtures { prompt_paste }
 import ./samples { Sample }
 
 with test_tabs
@@ -120,4 +121,20 @@ test "however a message comes in, each of its Received lines is drawn or warned 
   } else {
     expect warnings.is_empty() and tab.count(css(".hop")) == 4
   }
+}
+
+test "a Date below a folded field's line of spaces is read, from a paste or a file" {
+  set_time_limit(120s)
+  tab = open_tab("/")
+  report = "X-Ham-Report: Not spam.\n \n Content preview: hello"
+  text = "{prompt_paste}\n{report}\nDate: 5 Jan 2027 01:00:00 +0000\n\nHello"
+  tab.add_file("late.eml", "message/rfc822", text.replace("\n", "\r\n").bytes)
+  match each("paste", "file") {
+    "paste" => tab.paste("Paste raw headers", text)
+    else => tab.drop_files(css(".drop-zone"), ["late.eml"])
+  }
+
+  tab.click("Mark ours.example as mine")
+  expect tab.texts(css("#verdict")) == ["It waited 9h between the sender and out.sender.example."]
+  expect tab.texts(css(".summary dd")).last() == "2 of 3" and tab.count(css(".alert")) == 0
 }

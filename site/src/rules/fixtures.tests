@@ -67,6 +67,12 @@ pub fn three_hops(sent: Str, accepted: Str, delivered: Str) -> Text {
     """
 }
 
+// With ours.example marked, this has no delay, and two of its three hops are verified.
+pub const prompt_paste =
+  three_hops("10:00:00", "10:00:01", "10:00:02").replace("pc.sender.example ", "")
+
+pub fn after_top_line(added: Str) -> Text { prompt_paste.replace_first("\n", "\n{added}\n") }
+
 fn in_full(time: Str) -> Text {
   if time.has(' ') { time } else { "5 Jan 2027 {time} +0000" }
 }

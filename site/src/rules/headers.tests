@@ -1,3 +1,11 @@
+import ./fixtures { after_top_line, prompt_paste }
+import ./journey { Journey, read_journey }
+import ./marks { Mark }
+import ./verdict { judge }
+
+const early_date = "Date: 5 Jan 2027 01:00:00 +0000"
+const late_headline = "It waited 9h between the sender and out.sender.example."
+
 fn fields_in(pasted: Str) -> List<Text> {
   read_headers(pasted).fields.map(f => "{f.first_line}-{f.last_line} {f.name}={f.value}")
 }
@@ -59,4 +67,31 @@ test "each Received field is read or reported, in any spelling" (picks: List<[u8
 
   headers = read_headers(pasted)
   expect headers.fields.count(it => it.is_received()) + headers.stray_lines.size == picks.size
+}
+
+fn ours(pasted: Str) -> Journey { read_journey(pasted, [Mark.domain("ours.example")]) }
+
+// Returns the headline, how many hops are verified, and how many lines were left out.
+fn findings(pasted: Str) -> (Text, Text, Int) {
+  journey = ours(pasted)
+  verified = "{journey.hops.size - journey.border} of {journey.hops.size}"
+  (judge(journey).headline, verified, journey.stray_lines.size)
+}
+
+test "a line of only spaces in a spam filter's report hides nothing below it" {
+  report = "X-Ham-Report: Not spam.\n{each(" ", "\t", " \n ")}\n Content preview: hello"
+  headers = each("{prompt_paste}\n{report}", after_top_line(report))
+  pasted = "{headers}\n{early_date}\n\nHello".replace("\n", each("\n", "\r\n"))
+  expect findings(pasted) == (late_headline, "2 of 3", 0)
+}
+
+test "folded headers can be double-spaced with lines of one space" {
+  folded = "{prompt_paste}\n{early_date}\n".replace(" by ", "\n by ")
+  expect findings(folded.replace("\n", "\n \n")) == (late_headline, "2 of 3", 0)
+}
+
+test "headers end at an empty line, and at one of spaces that no folded line follows" {
+  gap = each(" ", "\n Hello", " \n\n \n Hello", " \n> Hello")
+  pasted = "{prompt_paste}\n{gap}\nReceived: by other.example; 5 Jan 2027 00:30:00 +0000"
+  expect findings(pasted) == ("The headers can't rule out a delay.", "2 of 3", 1)
 }
