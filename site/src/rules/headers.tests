@@ -95,3 +95,43 @@ test "headers end at an empty line, and at one of spaces that no folded line fol
   pasted = "{prompt_paste}\n{gap}\nReceived: by other.example; 5 Jan 2027 00:30:00 +0000"
   expect findings(pasted) == ("The headers can't rule out a delay.", "2 of 3", 1)
 }
+
+// Folds each field before some of its words. Each fold's second pick says which lines of spaces go
+// into it, if any do.
+fn fold(fields: [Text], picks: [[u8; 2]], margin: Str, has_spaces: Bool) -> Text {
+  var pasted = "", count = 0
+  for field in fields {
+    pasted += margin
+    for i, word in field.words().list() {
+      picked = picks.get(count % max(1, picks.size)) else [0, 0]
+      spaces = if has_spaces { pick([" \n", "", "\t\n", " \n \t\n"], picked[1]) } else { "" }
+      if i > 0 {
+        pasted += pick(["\n{spaces}{margin} ", " ", "\n{spaces}{margin}\t"], picked[0])
+      }
+
+      pasted += word
+      count += 1
+    }
+
+    pasted += "\n"
+  }
+
+  pasted
+}
+
+test "lines of spaces in any folds of any fields change no hop, verdict or trust" (
+  order: List<u8>,
+  picks: List<[u8; 2]>,
+  around: [u8; 3],
+) {
+  known = "{prompt_paste}\n{early_date}\nX-Ham-Report: Not spam.".lines()
+  fields = order.first_items(8).map(number => pick(known, number))
+  above = pick(["", "Date: 5 Jan 2027 05:00 +0000\n\n", "Please help.\n"], around[0])
+  margin = pick(["", "    ", "> "], around[1])
+  below = pick(["", "\nHello", "\n Hello\n\nReceived: by body\n"], around[2])
+  plain = ours("{above}{fold(fields, picks, margin, false)}{below}")
+  spaced = ours("{above}{fold(fields, picks, margin, true)}{below}")
+  expect spaced.hops.map(hop => hop.field.value) == plain.hops.map(hop => hop.field.value)
+  expect judge(spaced) == judge(plain) and spaced.origin == plain.origin
+  expect spaced.border == plain.border and spaced.stray_lines.size == plain.stray_lines.size
+}
