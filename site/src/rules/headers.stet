@@ -5,6 +5,7 @@ import unicode
 
 const long_paste_bytes = 50_000
 const lines_kept_after_stray = 200
+const space_bytes = ascii_set(" \t")
 const margin_bytes = ascii_set(" \t>")
 const name_bytes = ascii_set_where(c => c is 'a'..='z' | 'A'..='Z' | '0'..='9' | '-' | '_' | '.')
 
@@ -17,7 +18,13 @@ pub data Headers {
   stray_lines: List<Int>,
 }
 
-type Line { number: Int, indent: Size, text: Text }
+type Line {
+  number: Int,
+  indent: Size,
+  text: Text,
+  // Lines of only spaces or tabs, and no empty ones, part this line from one that's quoted alike.
+  follows_spaces: Bool,
+}
 
 pub fn Field.is_received(self) -> Bool { @name == "received" }
 
@@ -56,12 +63,24 @@ pub fn safe_to_show(text: Str) -> Text {
 fn filled_lines(pasted: Str) -> List<Line> {
   claim lines_are_in_order(result)
 
-  var lines = List<Line>()
+  var lines = List<Line>(), spaces_above = 0, quotes_above = 0
   plain = pasted.replace("\u{a0}", " ").replace("\u{feff}", "")
   for index, line in plain.lines() {
     text = line.trim_start_chars(margin_bytes)
+    if not line.is_empty() and line.trim_start_chars(space_bytes).is_empty() { spaces_above += 1 }
     if text.is_blank() { continue }
-    lines.push(Line { number: index + 1, indent: line.size - text.size, text: text.trim() })
+    indent = line.size - text.size
+    quotes = line[..indent].count(">")
+    gap = index - (lines.last()?.number else 0)
+    lines.push(Line {
+      number: index + 1,
+      indent,
+      text: text.trim(),
+      follows_spaces: gap > 0 and spaces_above == gap and quotes == quotes_above,
+    })
+
+    spaces_above = 0
+    quotes_above = quotes
   }
 
   lines
@@ -71,16 +90,29 @@ fn filled_lines(pasted: Str) -> List<Line> {
 // which may quote the journey of a different message.
 fn header_block(lines: [Line]) -> [Line] {
   found = lines.find_where(line => line.is_received()) else return lines[..0]
-  is_double_spaced = has_blank_below(lines, found)
+  is_double_spaced = begins_double_spacing(lines, found)
   spacing = if is_double_spaced { 2 } else { 1 }
   var start = found, end = found + 1
-  while start > 0 and lines[start].number - lines[start - 1].number <= spacing { start -= 1 }
-  while end < lines.size and lines[end].number - lines[end - 1].number <= spacing {
+  while start > 0 and joins_line_above(lines, start, lines[found], spacing) { start -= 1 }
+  while end < lines.size and joins_line_above(lines, end, lines[found], spacing) {
     if is_double_spaced and not has_blank_below(lines, end) { break }
     end += 1
   }
 
   lines[start..end]
+}
+
+fn joins_line_above(lines: [Line], index: Int, field_start: Line, spacing: Int) -> Bool {
+  lines[index].number - lines[index - 1].number <= spacing
+    or lines[index].is_folded_past_spaces(field_start)
+}
+
+// Lines of spaces in a field's folds are double spacing only if there's another beside the field.
+fn begins_double_spacing(lines: [Line], first: Int) -> Bool {
+  var last = first
+  while lines.get(last + 1)?.is_folded_past_spaces(lines[first]) == true { last += 1 }
+  is_beside_spaces = lines[first].follows_spaces or lines.get(last + 1)?.follows_spaces == true
+  has_blank_below(lines, last) and (last == first or is_beside_spaces)
 }
 
 fn has_blank_below(lines: [Line], index: Int) -> Bool {
@@ -154,6 +186,11 @@ fn begins_received_value(after_name: Str) -> Bool {
     ["from" | "by"] => true
     else => value.trim_start().starts_with("(")
   }
+}
+
+// RFC 5322 has readers accept lines of only spaces inside a folded field (section 4.2).
+fn Line.is_folded_past_spaces(self, field_start: Line) -> Bool {
+  @follows_spaces and @indent > field_start.indent
 }
 
 fn Line.as_field(self) -> Field? {

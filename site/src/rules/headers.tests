@@ -135,3 +135,8 @@ test "lines of spaces in any folds of any fields change no hop, verdict or trust
   expect judge(spaced) == judge(plain) and spaced.origin == plain.origin
   expect spaced.border == plain.border and spaced.stray_lines.size == plain.stray_lines.size
 }
+
+test "a line of spaces is part of a fold in quoted text above the first Received line" {
+  pasted = "Note: hi\n> From:\n{each("", " \n \n")}>  a@b\nReceived: by a"
+  expect read_headers(pasted).fields.map(field => field.value) == ["hi From: a@b", "by a"]
+}
