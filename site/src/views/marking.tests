@@ -1,6 +1,7 @@
-import test_tabs { css, open_tab }
+import json
+import test_tabs { BrowserTab, css, open_tab }
 import ../rules/fixtures {
-  from_another_customer, google_lines, microsoft_lines, paste_of, through_our_filter,
+  from_another_customer, google_lines, microsoft_lines, paste_of, prompt_paste, through_our_filter,
 }
 
 with test_tabs
@@ -191,4 +192,43 @@ test "typing a server whose name is part of a service's doesn't choose the servi
   tab.press("enter")
   tab.press("enter")
   expect tab.stored(:local, "my-servers") == `{"entries":["work"]}`
+}
+
+fn saved_servers(tab: BrowserTab) -> List<Text> {
+  stored = tab.stored(:local, "my-servers") else return []
+  json.decode<Map<Text, List<Text>>>(stored).get("entries") else []
+}
+
+test "Enter adds the address that she typed, and a stranger's is added only if she picks it" {
+  set_time_limit(120s)
+  tab = open_tab("/")
+  tab.paste("Paste raw headers", prompt_paste.replace("by out.sender", "by box.ours"))
+  tab.click("Mark ours.example as mine")
+  tab.type("Add your servers", "93.184.216.3")
+  tab.press("enter")
+  expect saved_servers(tab) == ["ours.example", "93.184.216.3"]
+  expect tab.texts(css(".hop.unverified:has(.lookalike) .node")) == ["1"]
+  tab.type("Add your servers", "93.184.216.")
+  if each("click", "keys") == "click" {
+    tab.click(css("[role=option]", text: "93.184.216.34"))
+  } else {
+    tab.press("down")
+    tab.press("enter")
+  }
+
+  expect saved_servers(tab) == ["ours.example", "93.184.216.3", "93.184.216.34"]
+  expect tab.count(css(".hop.unverified")) == 0
+}
+
+test "Enter adds the domain that she typed, and a service's full name still chooses it" {
+  tab = open_tab("/")
+  tab.paste("Paste raw headers", prompt_paste.replace("ours.example", "yours.example"))
+  tab.type("Add your servers", "ours.example")
+  tab.press("enter")
+  expect saved_servers(tab) == ["ours.example"] and tab.count(css(".hop.unverified")) == 3
+  tab.type("Add your servers", "google workspace")
+  tab.press("enter")
+  tab.type("Add your servers", "MICROSOFT 365, a.example")
+  tab.press("enter")
+  expect saved_servers(tab) == ["ours.example", "Google Workspace", "Microsoft 365", "a.example"]
 }
