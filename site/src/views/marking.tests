@@ -232,3 +232,36 @@ test "Enter adds the domain that she typed, and a service's full name still choo
   tab.press("enter")
   expect saved_servers(tab) == ["ours.example", "Google Workspace", "Microsoft 365", "a.example"]
 }
+
+test "whatever part of a suggestion she enters, and however, her servers are just what she typed" {
+  set_time_limit(120s)
+  tab = open_tab("/")
+  tab.paste("Paste raw headers", prompt_paste)
+  way = each("alone", "after a comma", "twice", "corrected", "after an arrow", "then nothing")
+  var typed = List<Text>()
+  for suggestion in ["box.ours.example", "93.184.216.34", "Google Workspace"] {
+    for part in [suggestion[1..], suggestion[..suggestion.size - 1], suggestion] {
+      if way == "after a comma" { typed.push("s{typed.size}") }
+      if way == "after an arrow" {
+        tab.type("Add your servers", "e")
+        tab.press("down")
+      }
+
+      tab.type(
+        "Add your servers",
+        if way == "after a comma" { "s{typed.size - 1}, {part}" } else { part },
+      )
+      tab.press("enter")
+      match way {
+        "twice" => tab.type("Add your servers", part)
+        "corrected" => tab.press("backspace")
+        "then nothing" => tab.click("Add your servers")
+        else => {}
+      }
+
+      tab.press("enter")
+      typed.push(part)
+      expect saved_servers(tab) == typed
+    }
+  }
+}
