@@ -11,10 +11,9 @@ import ../rules/services { Service }
 pub view MyServers() {
   var search = ""
   live unchosen = Service.all.filter(service => not my_servers.marks.has(:service(service)))
-
-  // Enter picks the first suggestion, so the message's own servers come before the services.
   live possible = possible_marks(desk.journey.hops) + @unchosen.map(service => Text(service.title))
-  live offered = @possible.filter(it => it.lower_ascii().contains(@search.trim().lower_ascii()))
+  live matching = @possible.filter(it => it.lower_ascii().contains(@search.trim().lower_ascii()))
+  live offered = @matching.filter(it => not my_servers.entries.has(it))
 
   <section class="panel stack my-servers">
     <h2>"Your servers"</h2>
@@ -25,10 +24,13 @@ pub view MyServers() {
       }
       allows_custom={true}
       chosen={my_servers.entries.map(as_option)}
-      options={@offered.map(as_option)}
+      options={options_for(@search.trim(), @offered)}
       on.search={@search = value}
       on.change={choose(value)}
     >
+      view row(option) {
+        <span class.as-typed={option.value.is_empty()}>{option.label}</span>
+      }
       view chip(entry) {
         {entry.label}
         if read_mark(entry.value) is none { <em class="danger">" (not a name or an address)"</em> }
@@ -49,8 +51,19 @@ pub view MyServers() {
   </section>
 }
 
+// In a MultiSelect, Enter picks the first option unless an arrow key has moved to another. So what
+// was typed always comes first. If it isn't one of the suggestions, it's a hidden option with only
+// a label, since one whose value has been chosen would be left out of the list.
+fn options_for(typed: Str, suggestions: [Text]) -> List<Option> {
+  if suggestions.is_empty() { return [] }
+  same = suggestions.first_where(it => it.equals_no_case_ascii(typed))
+  first = same.map(as_option) else Option { value: "", label: typed }
+  [first] + suggestions.filter(it => it != first.value).map(as_option)
+}
+
 fn choose(options: [Option]) {
-  if not my_servers.set_entries(options.map(option => option.value)) {
+  entries = options.map(option => if option.value.is_empty() { option.label } else { option.value })
+  if not my_servers.set_entries(Set.of(entries.filter(it => not it.is_empty())).keys()) {
     toasts.show("That looks like headers, so it wasn't added to your servers.")
   }
 }

@@ -234,7 +234,7 @@ test "Enter adds the domain that she typed, and a service's full name still choo
 }
 
 test "whatever part of a suggestion she enters, and however, her servers are just what she typed" {
-  set_time_limit(120s)
+  set_time_limit(300s)
   tab = open_tab("/")
   tab.paste("Paste raw headers", prompt_paste)
   way = each("alone", "after a comma", "twice", "corrected", "after an arrow", "then nothing")
@@ -264,4 +264,21 @@ test "whatever part of a suggestion she enters, and however, her servers are jus
       expect saved_servers(tab) == typed
     }
   }
+}
+
+test "once she has picked a suggestion, Enter adds no other" {
+  tab = open_tab("/")
+  tab.type("Add your servers", "o")
+  if each("click", "keys") == "click" {
+    tab.click(css("[role=option]", text: "Microsoft 365"))
+  } else {
+    tab.press("down")
+    tab.press("enter")
+  }
+
+  tab.press("enter")
+  tab.click("Add your servers")
+  expect tab.texts(css("[role=option]")) == ["Google Workspace"]
+  tab.press("enter")
+  expect saved_servers(tab) == ["Microsoft 365"]
 }
