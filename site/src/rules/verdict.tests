@@ -1,4 +1,4 @@
-import ./fixtures { google_lines, microsoft_lines, paste_of, three_hops }
+import ./fixtures { google_lines, microsoft_lines, paste_of, prompt_paste, three_hops }
 import ./journey { read_journey }
 import ./marks { Mark }
 import ./report { write_report }
@@ -245,4 +245,24 @@ test "a delay isn't inside a service if any other server had the message during 
 test "a delay among another customer's hops isn't said to be inside the service" {
   expect hosted(["by a.google.com; 01:00"] + google_lines[..2]).detail
     == "That was before it reached your servers, if the unverified times are true."
+}
+
+test "a wait from the Date names a chosen service that accepted it, and no shaded hop" {
+  lines: List<Text> = [
+    "from out.sender.example (out.sender.example. [93.184.216.34]) by mx.google.com; 10:00:00",
+    "by 2002:a05:7300::1 with SMTP id m4; 10:00:01",
+  ]
+  date = "Date: 5 Jan 2027 01:00:00 +0000"
+  pasted = "{paste_of(lines)}\n{date}"
+  expect judge(read_journey(pasted, [Mark.service(:google)])) == Verdict {
+    outcome: :delayed,
+    headline: "It waited 9h between the sender and mx.google.com.",
+    detail: "That wait ended when Google Workspace accepted it. "
+      + "Ask the sender whether earlier tries were turned away. "
+      + "It may also have sat in the sender's outbox, or the sender's clock may be wrong.",
+  }
+
+  outbox = "It may have sat in the sender's outbox, or the sender's clock may be wrong."
+  expect judge(read_journey(pasted, [])).detail == outbox
+  expect judge(ours("{prompt_paste}\n{date}")).detail == outbox
 }

@@ -1,5 +1,5 @@
 import test_tabs { css, open_tab }
-import ../rules/fixtures { three_hops }
+import ../rules/fixtures { prompt_paste, three_hops }
 
 with test_tabs
 
@@ -117,4 +117,18 @@ test "a Message-ID is on the page and in the report as unverified, if there is o
   expect tab.copied()?.contains("\n{id} [unverified]\n") == true
   tab.paste("Paste raw headers", three_hops("10:00:00", "10:00:01", "10:00:02"))
   expect not tab.screen().contains("Message-ID")
+}
+
+test "a wait from the Date to our gateway sends her to its log, and then to the sender" {
+  tab = open_tab("/")
+  lines = prompt_paste.lines().filter(line => not line.contains("from pc"))
+  tab.paste("Paste raw headers", "{lines.join("\n")}\nDate: 5 Jan 2027 01:00:01 +0000")
+  tab.click("Mark ours.example as mine")
+  tab.click("Copy report")
+  headline = "It waited 9h between the sender and mx.ours.example."
+  detail = "That wait ended when your server accepted it. "
+    + "Its log will show whether it turned away earlier tries. "
+    + "It may also have sat in the sender's outbox, or the sender's clock may be wrong."
+  expect tab.texts(css("#verdict, .detail")) == [headline, detail]
+  expect tab.copied()?.starts_with("{headline}\n{detail}\n") == true
 }
