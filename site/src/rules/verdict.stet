@@ -43,6 +43,14 @@ pub fn judge(journey: Journey) -> Verdict {
     }
   }
 
+  // If the longest delay ended at the earliest verified hop, her side may have turned the message
+  // away. She's told so first, wherever the delay began.
+  claim every wait in journey.every_wait() {
+    if is_longest_delay(journey, wait) and ends_at_border(wait, journey) {
+      result.detail.starts_with("That wait ended when")
+    }
+  }
+
   delays = journey.every_wait().filter(is_delay)
   wait = delays.max_by(it => it.real) else return without_delay(journey)
   var detail = blame(wait, journey)
@@ -130,6 +138,8 @@ fn blind_spots(journey: Journey) -> List<Text> {
 }
 
 fn blame(wait: Wait, journey: Journey) -> Text {
+  claim if ends_at_border(wait, journey) { result.starts_with("That wait ended when") }
+
   border = journey.border
   if wait.from < border < wait.to {
     return "It reached your servers during that wait, but they recorded no readable time for it."
@@ -174,6 +184,16 @@ fn account(wait: Wait, journey: Journey) -> Text {
 
 fn real_length(wait: Wait) -> Text {
   if wait.real < wait.seconds { "at least {length(wait.real)}" } else { length(wait.real) }
+}
+
+spec fn ends_at_border(wait: Wait, journey: Journey) -> Bool {
+  wait.from < wait.to and wait.to == journey.border and journey.border < journey.hops.size
+}
+
+spec fn is_longest_delay(journey: Journey, wait: Wait) -> Bool {
+  wait.kind() == :delay and every other in journey.every_wait() {
+    other == wait or other.kind() != :delay or other.real < wait.real
+  }
 }
 
 // Of two that are equally long, it's the earlier.
