@@ -146,7 +146,9 @@ fn blame(wait: Wait, journey: Journey) -> Text {
   }
 
   if wait.from == senders_date {
-    return "It may have sat in the sender's outbox, or the sender's clock may be wrong."
+    outbox = "sat in the sender's outbox, or the sender's clock may be wrong."
+    if wait.to == border { return "{acceptance(journey)} It may also have {outbox}" }
+    return "It may have {outbox}"
   }
 
   if border == journey.hops.size {
@@ -159,7 +161,12 @@ fn blame(wait: Wait, journey: Journey) -> Text {
     return "That was before it reached your servers, if the unverified times are true."
   }
 
-  if journey.service_at(wait.to) is some(service) {
+  acceptance(journey)
+}
+
+// Says what to make of a wait that ended at the earliest verified hop.
+fn acceptance(journey: Journey) -> Text {
+  if journey.service_at(journey.border) is some(service) {
     return "That wait ended when {service.title} accepted it. "
       + "Ask the sender whether earlier tries were turned away."
   }
