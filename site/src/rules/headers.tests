@@ -140,3 +140,14 @@ test "a line of spaces is part of a fold in quoted text above the first Received
   pasted = "Note: hi\n> From:\n{each("", " \n \n")}>  a@b\nReceived: by a"
   expect read_headers(pasted).fields.map(field => field.value) == ["hi From: a@b", "by a"]
 }
+
+test "an honest signature or an invoice's line leaves nothing out" {
+  signature = "DKIM-Signature: v=1; d=ours.example; h=from:to:\n received:received; s=dkim"
+  pasted = each(after_top_line(signature), "{prompt_paste}\n\nReceived: 10 pallets")
+  expect findings(pasted) == ("The headers show no delay.", "2 of 3", 0)
+}
+
+test "a gateway's line inside another field is still left out" {
+  pasted = after_top_line("X-Note: hi").replace("Received: from out", " Received: from out")
+  expect findings(pasted) == ("The headers can't rule out a delay.", "1 of 2", 1)
+}
