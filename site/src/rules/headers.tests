@@ -151,3 +151,21 @@ test "a gateway's line inside another field is still left out" {
   pasted = after_top_line("X-Note: hi").replace("Received: from out", " Received: from out")
   expect findings(pasted) == ("The headers can't rule out a delay.", "1 of 2", 1)
 }
+
+test "a ticket's Received line above the headers is no hop" {
+  ticket = each(
+    "Ticket: 4411\nReceived: 5 Jan 2027 19:00:02 +0000\nHeaders:",
+    "Received: Tuesday evening\n",
+    "Received: 5 Jan 2027 10:00 by phone\n",
+  )
+  expect findings("{ticket}\n{prompt_paste}") == ("The headers show no delay.", "2 of 3", 0)
+}
+
+test "a server's line is a hop at the top, and any Received field is one below that" {
+  pasted = each(
+    "Received: with LMTP id 7; 5 Jan 2027 10:00:03 +0000\n{prompt_paste}",
+    "Received: by phone\n{prompt_paste}",
+    after_top_line("Received: soon"),
+  )
+  expect ours(pasted).hops.size == 4 and ours(pasted).stray_lines.is_empty()
+}
