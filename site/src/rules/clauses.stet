@@ -62,10 +62,12 @@ fn has_delimiter_in_address(value: Str) -> Bool {
 fn has_rival_time(value: Str, time: Str) -> Bool {
   earlier = value.trim_end().trim_suffix(time).cut(';').1 else ""
   others = "{earlier};{time.cut(';').1 else ""}"
-  if others.split(';').list().any(part => not leading_times(part).is_empty()) { return true }
+  if others.split(';').list().any(begins_with_date) { return true }
   instant = read_time(time).instant() else return false
   leading_times(time).any(it => (it.instant() else instant) != instant)
 }
+
+pub fn begins_with_date(text: Str) -> Bool { not leading_times(text).is_empty() }
 
 // Returns the times that the first word reads as, or the first two, and so on.
 fn leading_times(text: Str) -> List<Reading> {

@@ -2,19 +2,22 @@
 // so they may be quoted, indented, rewrapped or double-spaced, with other text around them.
 import printf
 import unicode
+import ./clauses { begins_with_date }
 
 const long_paste_bytes = 50_000
 const lines_kept_after_stray = 200
 const space_bytes = ascii_set(" \t")
 const margin_bytes = ascii_set(" \t>")
 const name_bytes = ascii_set_where(c => c is 'a'..='z' | 'A'..='Z' | '0'..='9' | '-' | '_' | '.')
+const keyword_ends = ascii_set_where(c => c.is_space() or c is '(' | '[')
+const not_in_times = ascii_set_where(c => c is not '0'..='9' | ':')
 
 // The name is in lower case, the value is on one line, and lines are numbered from 1.
 pub data Field { name: Text, value: Text, first_line: Int, last_line: Int }
 
 pub data Headers {
   fields: List<Field>,
-  // This has a line for each Received field that's in the body or inside another field.
+  // This has a line for each server's Received field that's in the body or inside another field.
   stray_lines: List<Int>,
 }
 
@@ -32,7 +35,7 @@ pub fn read_headers(pasted: Str) -> Headers {
   claim fields_are_in_order(result.fields)
 
   lines = filled_lines(pasted)
-  fields = unfold(header_block(lines))
+  fields = read_fields(lines)
   Headers { fields, stray_lines: find_strays(lines, fields) }
 }
 
@@ -86,10 +89,19 @@ fn filled_lines(pasted: Str) -> List<Line> {
   lines
 }
 
-// The headers are the first paragraph that has a Received line. Any later ones belong to the body,
+// The headers are the first paragraph that has a server's line. Any later ones belong to the body,
 // which may quote the journey of a different message.
-fn header_block(lines: [Line]) -> [Line] {
-  found = lines.find_where(line => line.is_received()) else return lines[..0]
+fn read_fields(lines: [Line]) -> List<Field> {
+  for i, top in lines {
+    if not is_servers_line(lines, i) { continue }
+    fields = unfold(paragraph_around(lines, i), top.indent)
+    return fields.filter(field => field.first_line >= top.number or not field.is_received())
+  }
+
+  []
+}
+
+fn paragraph_around(lines: [Line], found: Int) -> [Line] {
   is_double_spaced = begins_double_spacing(lines, found)
   spacing = if is_double_spaced { 2 } else { 1 }
   var start = found, end = found + 1
@@ -120,7 +132,7 @@ fn has_blank_below(lines: [Line], index: Int) -> Bool {
 }
 
 // A line that has no name continues the field before it, even if it has lost its indent.
-fn unfold(lines: [Line]) -> List<Field> {
+fn unfold(lines: [Line], margin: Size) -> List<Field> {
   claim if lines_are_in_order(lines) { fields_are_in_order(result) }
 
   // A Received line with no indent always begins a field of its own.
@@ -130,7 +142,6 @@ fn unfold(lines: [Line]) -> List<Field> {
     }
   }
 
-  margin = lines.first_where(line => line.is_received())?.indent else 0
   var fields = List<Field>()
   for i, line in lines {
     // Each field so far ends above this line, which keeps the proof of their order quick.
@@ -157,11 +168,49 @@ fn find_strays(lines: [Line], fields: [Field]) -> List<Int> {
   starts = Set.of(fields.map(field => field.first_line))
   var strays = List<Int>()
   for i, line in lines {
-    if line.is_received() and not starts.has(line.number) { strays.push(line.number) }
+    if not starts.has(line.number) and is_servers_line(lines, i) { strays.push(line.number) }
     strays.grow_by(count_received_inside(line.text, lines.get(i + 1)?.text else ""), line.number)
   }
 
   strays
+}
+
+// Tells a server's Received line from a ticket's, an invoice's or a signature's.
+fn is_servers_line(lines: [Line], index: Int) -> Bool {
+  field = lines[index].as_field() else return false
+  if not field.is_received() { return false }
+  var value = copy field.value, folded_size = field.value.size
+  for i in index + 1..lines.size {
+    line = lines[i]
+    is_indented = line.indent > lines[index].indent
+    gap = if line.follows_spaces { 0 } else { line.number - lines[i - 1].number - 1 }
+    if gap > 1 or line.is_received() or (not is_indented and line.as_field() is not none) { break }
+    is_folded = is_indented and gap == 0 and folded_size == value.size
+    value.add(" {safe_to_show(line.text)}")
+    if is_folded { folded_size = value.size }
+  }
+
+  // What follows the plainly folded lines may have lost its indent or been double-spaced. But it
+  // may also be prose, so a time in it has to be a whole date.
+  begins_like_server(value)
+    or has_time_of_day(value[..folded_size].cut(';').1 else "")
+    or value.split(';').list()[1..].any(part => has_time_of_day(part) and begins_with_date(part))
+}
+
+// A signature's list of fields, as in "h=Received : From : To", isn't a server's words.
+fn begins_like_server(value: Str) -> Bool {
+  text = value.trim_start()
+  word = text.cut_in(keyword_ends).0
+  is_listed = text[word.size..].trim_start().starts_with(":")
+  text.starts_with("(") or (word.lower_ascii() is "from" | "by" and not is_listed)
+}
+
+fn has_time_of_day(text: Str) -> Bool {
+  text.split_in(not_in_times).any(digits => match digits.trim_prefix(":").split(':').list() {
+    [hour, minute] | [hour, minute, _] =>
+      hour.to_int() is some(0..=23) and minute.size == 2 and minute.to_int() is some(0..=59)
+    else => false
+  })
 }
 
 // Counts the Received fields that begin partway along a line. The value may be on the next one.
@@ -178,14 +227,8 @@ fn count_received_inside(line: Str, next: Str) -> Int {
 // X-Received is another field.
 fn ends_with_name_prefix(text: Str) -> Bool { text.bytes is [.., 'a'..='z' | '0'..='9', '-'] }
 
-// A signature's list of fields, as in "h=Received : From : To", isn't a value.
 fn begins_received_value(after_name: Str) -> Bool {
-  value = after_name.trim_start().strip_prefix(":") else return false
-  match value.words_n(2) {
-    ["from" | "by", rest] => not rest.starts_with(":")
-    ["from" | "by"] => true
-    else => value.trim_start().starts_with("(")
-  }
+  begins_like_server(after_name.trim_start().strip_prefix(":") else return false)
 }
 
 // RFC 5322 has readers accept lines of only spaces inside a folded field (section 4.2).

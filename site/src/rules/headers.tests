@@ -124,7 +124,8 @@ test "lines of spaces in any folds of any fields change no hop, verdict or trust
   picks: List<[u8; 2]>,
   around: [u8; 3],
 ) {
-  known = "{prompt_paste}\n{early_date}\nX-Ham-Report: Not spam.".lines()
+  others = "X-Ham-Report: Not spam.\nReceived: with LMTP; 10:00:03\nReceived: 10 pallets; soon"
+  known = "{prompt_paste}\n{early_date}\n{others}".lines()
   fields = order.first_items(8).map(number => pick(known, number))
   above = pick(["", "Date: 5 Jan 2027 05:00 +0000\n\n", "Please help.\n"], around[0])
   margin = pick(["", "    ", "> "], around[1])
@@ -228,4 +229,17 @@ test "plain text that begins Received: changes nothing, above, inside or after t
 test "a server's line is a hop or is warned of, wherever it is and however it's folded" {
   pasted = add_received(each(servers_values), each(Place.all), each("", "    ", "> "))
   expect ours(pasted).hops.size + ours(pasted).stray_lines.size == 4
+}
+
+test "plain Received text inside a server's line isn't left out, but that line still runs on" {
+  journey = ours(after_top_line(" Received: soon"))
+  expect journey.hops.size == 3 and journey.stray_lines.is_empty()
+  expect journey.hops[2].flaw == :run_on
+}
+
+test "a ticket's text has no headers by itself, and doesn't set the margin of those below it" {
+  expect read_headers("Ticket: 4411\nReceived: 5 Jan 2027 19:00:02 +0000").is_empty()
+  indented = prompt_paste.replace("\n", "\n    ")
+  pasted = "Received: Tuesday{each("\n", "\n\n")}    {indented}"
+  expect findings(pasted) == ("The headers show no delay.", "2 of 3", 0)
 }

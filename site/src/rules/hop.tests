@@ -162,5 +162,6 @@ test "hops follow the pasted lines from the bottom up, whatever their times" (ho
 test "no jumble of a header's pieces causes a panic" (picks: List<u8>) {
   pieces = ["from", "by", " ", " ", "(", ")", ";", "[", "]", "é", "helo=", "::1", "@", ".", "\n"]
   value = picks.map(pick => pieces[Int(pick) % pieces.size]).join("")
-  expect read_hops(read_headers("Received: {value}")).size == 1
+  expect read_hops(read_headers("Received: by top\nTo: me\nReceived: {value}")).size == 2
+  expect read_hops(read_headers("Received: {value}")).size <= 1
 }

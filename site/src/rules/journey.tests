@@ -128,7 +128,9 @@ test "a paste that's cut short anywhere still gives a report of each hop" {
   headers = Sample.forgery.headers
   for size in 0..=headers.size {
     journey = read_journey(headers[..size], [Mark.domain("harborline.example")])
-    expect journey.hops.size == headers[..size].count("Received:")
+    has_servers_line = headers[..size].contains("Received: from")
+    expect journey.hops.size
+      == if has_servers_line { headers[..size].count("Received:") } else { 0 }
     expect journey.hops.size - journey.border <= 2
     expect write_report(journey).contains("\n{journey.hops.size}. ") == (journey.hops.size > 0)
   }

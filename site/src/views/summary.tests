@@ -1,5 +1,5 @@
 import test_tabs { css, open_tab }
-import ../rules/fixtures { prompt_paste, three_hops }
+import ../rules/fixtures { after_top_line, prompt_paste, three_hops }
 
 with test_tabs
 
@@ -131,4 +131,15 @@ test "a wait from the Date to our gateway sends her to its log, and then to the 
     + "It may also have sat in the sender's outbox, or the sender's clock may be wrong."
   expect tab.texts(css("#verdict, .detail")) == [headline, detail]
   expect tab.copied()?.starts_with("{headline}\n{detail}\n") == true
+}
+
+test "a ticket's, a signature's and an invoice's Received text give no hop and no warning" {
+  tab = open_tab("/")
+  ticket = "Ticket: 4411\nReceived: 5 Jan 2027 19:00:02 +0000\nHeaders:"
+  signed = after_top_line("DKIM-Signature: v=1; h=from:to:\n received:received; s=dkim")
+  tab.paste("Paste raw headers", "{ticket}\n{signed}\n\nReceived: 10 pallets")
+  tab.click("Mark ours.example as mine")
+  expect tab.texts(css(".postmark span")) == ["No delay"]
+  expect tab.texts(css(".summary dd")).last() == "2 of 3"
+  expect tab.count(css(".alert, .lookalike, .flaw")) == 0
 }
