@@ -34,6 +34,14 @@ pub fn Field.is_received(self) -> Bool { @name == "received" }
 pub fn read_headers(pasted: Str) -> Headers {
   claim fields_are_in_order(result.fields)
 
+  // Each server's line either begins a Received field or is reported.
+  spec filled = filled_lines(pasted)
+  claim every i, line in filled {
+    if is_servers_line(filled, i) {
+      begins_received(result.fields, line.number) or result.stray_lines.has(line.number)
+    }
+  }
+
   lines = filled_lines(pasted)
   fields = read_fields(lines)
   Headers { fields, stray_lines: find_strays(lines, fields) }
@@ -165,7 +173,13 @@ fn unfold(lines: [Line], margin: Size) -> List<Field> {
 }
 
 fn find_strays(lines: [Line], fields: [Field]) -> List<Int> {
-  starts = Set.of(fields.map(field => field.first_line))
+  claim every i, line in lines {
+    if is_servers_line(lines, i) {
+      begins_received(fields, line.number) or result.has(line.number)
+    }
+  }
+
+  starts = Set.of(fields.filter(field => field.is_received()).map(field => field.first_line))
   var strays = List<Int>()
   for i, line in lines {
     if not starts.has(line.number) and is_servers_line(lines, i) { strays.push(line.number) }
@@ -252,6 +266,10 @@ fn Line.as_field(self) -> Field? {
 }
 
 fn Line.is_received(self) -> Bool { @as_field()?.is_received() else false }
+
+spec fn begins_received(fields: [Field], line_number: Int) -> Bool {
+  fields.any(field => field.first_line == line_number and field.is_received())
+}
 
 spec fn lines_are_in_order(lines: [Line]) -> Bool {
   every later in 0..lines.size {
