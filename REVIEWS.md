@@ -1,5 +1,7 @@
 # Reviews
 
+These have since been fixed: the first review's bugs 2 and 5, its bug 3 apart from the two subjects, its finding about Enter, and the second review's bug 1. The rest are open.
+
 ## 8 January 2027, at 8c63c6e
 
 I used the built page in Chromium, with real pastes, keys and file drops. I tried 34 ways of writing a time, the years 1 and 9999, the end of summer time, several wrong clocks at once, forged greetings, a ticket's text around the headers, one message inside another, and text that only resembles a header. I also tried folding by button, keyboard and graph, Clear and Undo, two tabs, a phone's width, 25 MB messages and 100 KB Received lines. All the headers were made up.
