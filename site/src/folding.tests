@@ -1,4 +1,5 @@
 import test_tabs { BrowserTab, css, open_blank_tab, open_tab }
+import ./page_steps { add_servers }
 import ./rules/fixtures { later_microsoft_lines, microsoft_lines, paste_of }
 
 with test_tabs
@@ -17,11 +18,6 @@ fn open_message(headers: Str, servers: Str = "Microsoft 365") -> BrowserTab {
   add_servers(tab, servers)
   tab.paste("Paste raw headers", headers)
   tab
-}
-
-fn add_servers(tab: BrowserTab, servers: Str) {
-  tab.type("Add your servers", servers)
-  tab.press("enter")
 }
 
 // Reads the ladder from top to bottom, giving a hop by its number and a wait by its length.

@@ -1,5 +1,28 @@
+// The pastes and helpers that several files of tests share. Those that drive the page are in
+// ../page_steps.tests.
 import ./headers { read_headers }
 import ./hop { Hop, read_hops }
+import ./journey { Journey, read_journey }
+import ./marks { Mark, read_mark }
+
+pub const microsoft = "Microsoft 365"
+pub const google = "Google Workspace"
+
+// Takes her servers as she would type them.
+pub fn marks_of(typed: List<Text>) -> List<Mark> { typed.filter_map(entry => read_mark(entry)) }
+
+pub fn journey_of(pasted: Str, typed: List<Text>) -> Journey {
+  read_journey(pasted, marks_of(typed))
+}
+
+pub fn ours(pasted: Str) -> Journey { journey_of(pasted, ["ours.example"]) }
+
+// Turns any generated number into one of the choices.
+pub fn pick(choices: [Str], number: u8) -> Text { choices[Int(number) % choices.size] }
+
+pub fn jumble(pieces: [Str], picks: [u8]) -> Text {
+  picks.map(number => pick(pieces, number)).join("")
+}
 
 // These are in the order of the journey, and the second of each is the service's entrance.
 pub const microsoft_lines: List<Text> = [
@@ -62,14 +85,13 @@ pub fn three_hops(sent: Str, accepted: Str, delivered: Str) -> Text {
   """
     Received: from mx.ours.example (mx.ours.example [10.0.0.4]) by box.ours.example; {in_full(delivered)}
     Received: from out.sender.example (out.sender.example [93.184.216.34]) by mx.ours.example; {in_full(accepted)}
-    Received: from pc (pc.sender.example [192.168.1.5]) by out.sender.example; {in_full(sent)}
+    Received: from pc ([192.168.1.5]) by out.sender.example; {in_full(sent)}
     From: a@sender.example
     """
 }
 
 // With ours.example marked, this has no delay, and two of its three hops are verified.
-pub const prompt_paste =
-  three_hops("10:00:00", "10:00:01", "10:00:02").replace("pc.sender.example ", "")
+pub const prompt_paste = three_hops("10:00:00", "10:00:01", "10:00:02")
 
 pub fn after_top_line(added: Str) -> Text { prompt_paste.replace_first("\n", "\n{added}\n") }
 
@@ -125,5 +147,5 @@ pub fn hostile_greeting(picks: [u8]) -> Text {
     " by box.ours.example (8.17.1.9/8.17.1.9/Submit)",
     "by simscan 1.4.0 ppid: 1, pid: 2, t: 0.1s scanners: clamav: ",
   ]
-  picks.map(pick => pieces[Int(pick) % pieces.size]).join("")
+  jumble(pieces, picks)
 }

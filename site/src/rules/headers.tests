@@ -1,6 +1,4 @@
-import ./fixtures { after_top_line, prompt_paste }
-import ./journey { Journey, read_journey }
-import ./marks { Mark }
+import ./fixtures { after_top_line, ours, pick, prompt_paste }
 import ./verdict { judge }
 
 const early_date = "Date: 5 Jan 2027 01:00:00 +0000"
@@ -51,8 +49,6 @@ test "a Received field that begins partway along a line is reported" {
   expect read_headers("Received: by a\n{harmless}").stray_lines.is_empty()
 }
 
-fn pick(choices: [Str], number: u8) -> Text { choices[Int(number) % choices.size] }
-
 test "each Received field is read or reported, in any spelling" (picks: List<[u8; 6]>) {
   var pasted = "To: me"
   for it in picks {
@@ -68,8 +64,6 @@ test "each Received field is read or reported, in any spelling" (picks: List<[u8
   headers = read_headers(pasted)
   expect headers.fields.count(it => it.is_received()) + headers.stray_lines.size == picks.size
 }
-
-fn ours(pasted: Str) -> Journey { read_journey(pasted, [Mark.domain("ours.example")]) }
 
 // Returns the headline, how many hops are verified, and how many lines were left out.
 fn findings(pasted: Str) -> (Text, Text, Int) {

@@ -1,4 +1,4 @@
-import ./fixtures { from_clauses, hostile_greeting }
+import ./fixtures { from_clauses, hostile_greeting, jumble }
 import ./headers { read_headers }
 
 fn hop_of(value: Str) -> Hop {
@@ -161,7 +161,7 @@ test "hops follow the pasted lines from the bottom up, whatever their times" (ho
 
 test "no jumble of a header's pieces causes a panic" (picks: List<u8>) {
   pieces = ["from", "by", " ", " ", "(", ")", ";", "[", "]", "é", "helo=", "::1", "@", ".", "\n"]
-  value = picks.map(pick => pieces[Int(pick) % pieces.size]).join("")
+  value = jumble(pieces, picks)
   expect read_hops(read_headers("Received: by top\nTo: me\nReceived: {value}")).size == 2
   expect read_hops(read_headers("Received: {value}")).size <= 1
 }

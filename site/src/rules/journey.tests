@@ -1,5 +1,5 @@
 import ../samples { Sample }
-import ./fixtures { from_clauses, hostile_greeting, three_hops }
+import ./fixtures { from_clauses, hostile_greeting, journey_of, jumble, ours, pick, three_hops }
 import ./headers { without_long_body }
 import ./report { write_report }
 import ./verdict { judge }
@@ -81,7 +81,7 @@ test "where line breaks are lost, each hop is read or owned up to, and none has 
 ) {
   var pasted = ""
   for i, line in headers_for(stops) {
-    pasted += line + ["\n", " ", "\n "][Int(picks.get(i) else 0) % 3]
+    pasted += line + pick(["\n", " ", "\n "], picks.get(i) else 0)
   }
 
   journey = read_journey(pasted, [])
@@ -95,7 +95,7 @@ test "where line breaks are lost, each hop is read or owned up to, and none has 
 test "no greeting changes the name or the time of a verified hop" (picks: List<u8>) {
   for clause in from_clauses(hostile_greeting(picks), "93.184.216.66") {
     pasted = "Received: {clause} by mx.ours.example; 5 Jan 2027 00:00 +0000"
-    journey = read_journey(pasted, [Mark.domain("ours.example")])
+    journey = ours(pasted)
     for hop in journey.hops[journey.border..] {
       expect hop.label() == "mx.ours.example" and hop.time.instant() == midnight
     }
@@ -127,7 +127,7 @@ test "a long message that forwards another still warns of the lines that were le
 test "a paste that's cut short anywhere still gives a report of each hop" {
   headers = Sample.forgery.headers
   for size in 0..=headers.size {
-    journey = read_journey(headers[..size], [Mark.domain("harborline.example")])
+    journey = journey_of(headers[..size], ["harborline.example"])
     has_servers_line = headers[..size].contains("Received: from")
     expect journey.hops.size
       == if has_servers_line { headers[..size].count("Received:") } else { 0 }
@@ -142,7 +142,7 @@ test "however a paste is mangled, its report lists each Received line or counts 
 ) {
   var pasted = ""
   for i, line in headers_for(stops) {
-    pasted += line + ["\n", "\n", "\n\n", " ", "\n "][Int(picks.get(i) else 0) % 5]
+    pasted += line + pick(["\n", "\n", "\n\n", " ", "\n "], picks.get(i) else 0)
   }
 
   // The verdict takes the first two lines, and may give the number too.
@@ -166,14 +166,14 @@ test "what a sender puts after the gateway's name can't invent a delay between o
   )
   pasted = "Received: from mx (10.0.0.2) by box.ours.example; 5 Jan 2027 10:00 +0000\n"
     + "Received: from a (unknown [93.184.216.66]) by mx.ours.example{ending}"
-  report = write_report(read_journey(pasted, [Mark.domain("ours.example")]))
+  report = write_report(ours(pasted))
   expect not report.contains("after it reached your servers")
 }
 
 // Each of these tries to close what the server opened, and then to write a clause or a time.
 fn hostile_ending(picks: [u8]) -> Text {
   pieces = [") by fake ", "] by fake ", ") id 666 ", ")", "(", "; 5 Jan 2027 01:00 +0000", "+09:00"]
-  picks.map(pick => pieces[Int(pick) % pieces.size]).join("")
+  jumble(pieces, picks)
 }
 
 test "no envelope or first header changes the name, the id or the time of a verified hop" (
@@ -193,7 +193,7 @@ test "no envelope or first header changes the name, the id or the time of a veri
     "id 7; {time}\nX+A: {hostile}",
   ] {
     pasted = "Received: from {greeting} (unknown [93.184.216.66]) by mx.ours.example {ending}"
-    journey = read_journey(pasted, [Mark.domain("ours.example"), Mark.domain("fake")])
+    journey = journey_of(pasted, ["ours.example", "fake"])
     if greeting == "a" and picks.is_empty() { expect journey.border == 0 }
     for hop in journey.hops[journey.border..] {
       expect (hop.label(), hop.queue_id) == ("mx.ours.example", "7")
@@ -217,7 +217,7 @@ test "Sendmail's version doesn't leave our gateway shaded" {
   var lines = three_hops("09:59:58", "10:00:00", "10:00:02").lines().map(line => Text(line))
   lines[0] = "Received: (from root@localhost) by box.ours.example (8.17.1.9/8.17.1.9/Submit) id 2; "
     + "5 Jan 2027 10:00:02 +0000"
-  journey = read_journey(lines.join("\n"), [Mark.domain("ours.example")])
+  journey = ours(lines.join("\n"))
   verified = journey.hops[journey.border..]
   expect verified.map(hop => hop.label()) == ["mx.ours.example", "box.ours.example"]
   expect verified.map(hop => hop.source())
@@ -230,7 +230,7 @@ test "a simscan line doesn't leave our gateway shaded" {
     + "scanners: attach: 1.4.0 clamav: 0.103.8/m:62{ending}"
   pasted = three_hops("09:59:58", "10:00:00", "10:00:02")
     .replace("Received: from out", "{scan}\nReceived: from out")
-  journey = read_journey(pasted, [Mark.domain("ours.example")])
+  journey = ours(pasted)
   expect (journey.hops.size, journey.border) == (4, 1)
   expect journey.hops.all(hop => hop.flaw is none)
   expect journey.hops[2].time.instant().map(instant => instant - midnight) == seconds

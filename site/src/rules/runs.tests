@@ -1,14 +1,7 @@
-import ./fixtures { later_microsoft_lines, microsoft_lines, paste_of }
-import ./journey { read_journey }
-import ./marks { read_mark }
-import ./wording { clock }
-
-const microsoft = "Microsoft 365"
-const google = "Google Workspace"
-
-fn journey_of(pasted: Str, typed: List<Text>) -> Journey {
-  read_journey(pasted, typed.filter_map(entry => read_mark(entry)))
+import ./fixtures {
+  google, journey_of, later_microsoft_lines, microsoft, microsoft_lines, paste_of,
 }
+import ./wording { clock }
 
 // Gives the numbers of each run's first and last hops, and its seconds.
 fn runs_in(pasted: Str, typed: List<Text>) -> List<(Int, Int, Int)> {
@@ -70,9 +63,9 @@ test "a run warns of the clocks and names between its hops, and not of those on 
 }
 
 table Server | host: Str          | service: Str {
-  outlook    | "mb.outlook.com"   | "Microsoft 365"
-  office     | "mb.office365.com" | "Microsoft 365"
-  gmail      | "mb.google.com"    | "Google Workspace"
+  outlook    | "mb.outlook.com"   | microsoft
+  office     | "mb.office365.com" | microsoft
+  gmail      | "mb.google.com"    | google
   ours       | "box.ours.example" | ""
 }
 

@@ -1,19 +1,15 @@
 import ./fixtures {
-  from_another_customer, from_clauses, google_lines, hops_from, hostile_greeting,
-  microsoft_entrance, microsoft_lines, through_our_filter,
+  from_another_customer, from_clauses, google, google_lines, hops_from, hostile_greeting, jumble,
+  marks_of, microsoft, microsoft_entrance, microsoft_lines, ours, through_our_filter,
 }
-import ./journey { read_journey }
-import ./marks { read_mark }
 
 const theirs = "from pc ([10.1.1.1]) by out.theirs.example"
 const gateway = "from out.theirs.example (out.theirs.example [192.0.2.1]) by mx.ours.example"
 const mailbox = "from mx.ours.example (10.0.0.2) by box.ours.example (10.0.0.3)"
 const forged = "from boss ([10.0.0.9]) by box.ours.example"
-const microsoft = "Microsoft 365"
-const google = "Google Workspace"
 
-fn border(journey: List<Text>, typed: List<Text>) -> Int {
-  find_border(hops_from(journey), typed.filter_map(text => read_mark(text)))
+fn border(lines: List<Text>, typed: List<Text>) -> Int {
+  find_border(hops_from(lines), marks_of(typed))
 }
 
 test "nothing is verified until one of the message's servers is marked" {
@@ -89,7 +85,7 @@ test "a simscan step vouches, whichever scanners it lists" (pid: u32, picks: Lis
     " attach: 1.4.0", " regex: 1.4.0", " clamav: 0.103.8/m:62/d:26800", " trophie: 7.0-1/2",
     " spam: 3.4.6", " dspam: 3.10.2",
   ]
-  listed = picks.map(pick => scanners[Int(pick) % scanners.size]).join("")
+  listed = jumble(scanners, picks)
   for ending in ["", " scanners:none", " scanners:{listed}", "\n\tscanners:{listed}"] {
     for time in ["", "; 5 Jan 2027 10:00 +0000"] {
       step = "by simscan 1.4.0 ppid: {pid}, pid: {pid}, t: 0.{pid}s{ending}{time}"
@@ -182,7 +178,7 @@ test "trust doesn't reach across a Received line that was left out" {
 
 test "a forged line isn't verified for being the top one that was read" {
   pasted = "Delivered-To: me Received: {gateway}{each("\n", "\n\n")}Received: {forged}"
-  expect read_journey(pasted, [Mark.domain("ours.example")]).border == 1
+  expect ours(pasted).border == 1
 }
 
 test "a gateway's line that has run into another field is noticed, however it's spelled" {

@@ -1,6 +1,7 @@
-import ./fixtures { google_lines, microsoft_lines, paste_of, prompt_paste, three_hops }
-import ./journey { read_journey }
-import ./marks { Mark }
+import ./fixtures {
+  google, google_lines, journey_of, microsoft, microsoft_lines, ours, paste_of, pick, prompt_paste,
+  three_hops,
+}
 import ./report { write_report }
 
 const unset_clock = "1 Jan 1970 00:00:10 +0000"
@@ -12,14 +13,11 @@ fn journey_at(times: List<Text>, sent: Str = "?", border: Int = 0) -> Journey {
     pasted = "Received: by s{i + 1}; 5 Jan 2027 {time} +0000\n{pasted}"
   }
 
-  read_journey(pasted, [Mark.domain("s{border + 1}")])
+  journey_of(pasted, ["s{border + 1}"])
 }
 
-fn ours(pasted: Str) -> Journey { read_journey(pasted, [Mark.domain("ours.example")]) }
-
 fn hosted(lines: List<Text>) -> Verdict {
-  marks: List<Mark> = [:service(:microsoft), :service(:google), :domain("ours.example")]
-  judge(read_journey(paste_of(lines), marks))
+  judge(journey_of(paste_of(lines), [microsoft, google, "ours.example"]))
 }
 
 test "the longest real delay is named, and not the longest wait" {
@@ -137,9 +135,9 @@ test "90 days is a delay, and a second more is a clock" {
 }
 
 test "a clock that says 1970 leaves only the delay that its neighbors show" {
-  expect judge(read_journey(three_hops("01:00:00", unset_clock, "10:00:00"), [])).headline
+  expect judge(journey_of(three_hops("01:00:00", unset_clock, "10:00:00"), [])).headline
     == "It waited at least 9h between mx.ours.example and box.ours.example."
-  journey = read_journey(three_hops("10:06:00", unset_clock, "10:00:00"), [])
+  journey = journey_of(three_hops("10:06:00", unset_clock, "10:00:00"), [])
   expect judge(journey).outcome == :clocks and journey.overall == -360
   expect tally(journey).real_delay == 0
 }
@@ -159,11 +157,11 @@ test "time is said to run backward only if it does, and every verdict is explain
     "5 Jan 2027 10:00 +0000",
     "1 Jan 2038 00:00 +0000",
   ]
-  ranks = picks.map(pick => Int(pick) % in_order.size)
-  times = ranks.map(rank => in_order[rank])
+  times = picks.map(number => pick(in_order, number))
+  ranks = times.map(time => in_order.find(time) else panic("it was picked from these"))
   pasted = "{three_hops(times[1], times[2], times[3])}\nDate: {times[0]}"
   runs_backward = ranks != ranks.sorted()
-  for journey in [ours(pasted), read_journey(pasted, [])] {
+  for journey in [ours(pasted), journey_of(pasted, [])] {
     verdict = judge(journey)
     expect not verdict.detail.is_empty()
     expect runs_backward or not write_report(journey).contains("backward")
@@ -175,7 +173,7 @@ test "the longest delay on our servers is added just when the headline names ano
   picks: [u8; 5],
 ) {
   // The first is the wait from the sender's date. They're few hours, so that some tie.
-  hours = picks.map(pick => Int(pick) % 3)
+  hours = picks.map(number => Int(number) % 3)
   times = List.filled_by(5, i => "{hours[..=i].sum().zero_pad(2)}:00")
   for border in 0..=5 {
     detail = judge(journey_at(times, sent: "00:00", border: border)).detail
@@ -211,8 +209,7 @@ test "a wait that ended at a service sends her to the sender, and one inside it 
   lines[0] = lines[0].replace("08:02:07", "17:04:00")
   expect hosted(lines).headline == "It {inside}"
   expect hosted(lines).detail == "That was inside Microsoft 365."
-  expect read_journey(paste_of(lines), [Mark.service(:microsoft)]).overall.map(length)
-    == "2h 30m 9s"
+  expect journey_of(paste_of(lines), [microsoft]).overall.map(length) == "2h 30m 9s"
 }
 
 test "a delay is inside a service only while that's chosen" {
@@ -222,7 +219,7 @@ test "a delay is inside a service only while that's chosen" {
     detail: "That was inside Google Workspace.",
   }
 
-  expect judge(read_journey(paste_of(google_lines), [Mark.domain("google.com")])).detail
+  expect judge(journey_of(paste_of(google_lines), ["google.com"])).detail
     == "That was after it reached your servers."
 }
 
@@ -254,7 +251,7 @@ test "a wait from the Date names a chosen service that accepted it, and no shade
   ]
   date = "Date: 5 Jan 2027 01:00:00 +0000"
   pasted = "{paste_of(lines)}\n{date}"
-  expect judge(read_journey(pasted, [Mark.service(:google)])) == Verdict {
+  expect judge(journey_of(pasted, [google])) == Verdict {
     outcome: :delayed,
     headline: "It waited 9h between the sender and mx.google.com.",
     detail: "That wait ended when Google Workspace accepted it. "
@@ -263,6 +260,6 @@ test "a wait from the Date names a chosen service that accepted it, and no shade
   }
 
   outbox = "It may have sat in the sender's outbox, or the sender's clock may be wrong."
-  expect judge(read_journey(pasted, [])).detail == outbox
+  expect judge(journey_of(pasted, [])).detail == outbox
   expect judge(ours("{prompt_paste}\n{date}")).detail == outbox
 }

@@ -1,4 +1,5 @@
 import test_tabs { css, open_blank_tab, open_tab }
+import ../page_steps { add_servers }
 import ../rules/fixtures {
   from_another_customer, google_lines, microsoft_lines, paste_of, three_hops,
 }
@@ -122,8 +123,7 @@ test "a chosen service is named at its verified hops, and another customer's onl
   tab.paste("Paste raw headers", paste_of(from_another_customer("2603:10a6:99::1")))
   expect tab.count(css(".service")) == 0 and tab.count(css(".mine")) == 5
   for typed in ["Microsoft 365", "outlook.com, 2603:1080::/25"] {
-    tab.type("Add your servers", typed)
-    tab.press("enter")
+    add_servers(tab, typed)
     tab.click("Show 4 hops")
     expect tab.texts(css(".hop.unverified .service")) == ["Claims to be Microsoft 365"]
     expect tab.texts(css(".service"))[1..] == List.filled(4, Text("Microsoft 365"))
@@ -134,22 +134,19 @@ test "a chosen service is named at its verified hops, and another customer's onl
 
 test "a service's hops are only claimed until our own server behind it vouches" {
   tab = open_tab("/")
-  tab.type("Add your servers", "Microsoft 365, ours.example")
-  tab.press("enter")
+  add_servers(tab, "Microsoft 365, ours.example")
   name = "mb2.prod.outlook.com"
   last = "from {name} ({name} [IPv6:2603:10a6:20b::14]) by box.ours.example; 17:04:12"
   tab.paste("Paste raw headers", paste_of(microsoft_lines + [last]))
   expect tab.count(css(".hop.unverified")) == 5
   expect tab.texts(css(".service")) == List.filled(4, Text("Claims to be Microsoft 365"))
-  tab.type("Add your servers", "2603:10a6:20b::14")
-  tab.press("enter")
+  add_servers(tab, "2603:10a6:20b::14")
   expect tab.texts(css(".hop.unverified .node")) == ["1"]
 }
 
 test "a Gmail sender's hop only claims to be Google Workspace, even with google.com marked" {
   tab = open_tab("/")
-  tab.type("Add your servers", "google workspace, google.com")
-  tab.press("enter")
+  add_servers(tab, "google workspace, google.com")
   tab.paste("Paste raw headers", paste_of(google_lines))
   expect tab.texts(css(".service"))
     == ["Claims to be Google Workspace", "Google Workspace", "Google Workspace"]

@@ -1,5 +1,5 @@
-import json
-import test_tabs { BrowserTab, css, open_tab }
+import test_tabs { css, open_tab }
+import ../page_steps { add_servers, saved_servers }
 import ../rules/fixtures {
   from_another_customer, google_lines, microsoft_lines, paste_of, prompt_paste, through_our_filter,
 }
@@ -40,8 +40,7 @@ test "unmarking a hop removes the domain that covered it, which can be undone" {
 test "typed marks outlast a reload, and the headers don't" {
   tab = open_tab("/")
   tab.click("The late invoice")
-  tab.type("Add your servers", "10.20.0.0/16")
-  tab.press("enter")
+  add_servers(tab, "10.20.0.0/16")
   expect tab.stored(:local, "my-servers") == `{"entries":["10.20.0.0/16"]}`
   tab.reload()
   expect tab.value("Paste raw headers") == ""
@@ -51,8 +50,7 @@ test "typed marks outlast a reload, and the headers don't" {
 
 test "a mistyped mark is pointed out" {
   tab = open_tab("/")
-  tab.type("Add your servers", "10.20.0")
-  tab.press("enter")
+  add_servers(tab, "10.20.0")
   expect tab.has_text(css(".chip"), "not a name or an address")
 }
 
@@ -138,8 +136,7 @@ test "a service is offered even when ordinary marks verify every hop, but only f
   tab.paste("Paste raw headers", paste_of(microsoft_lines + ["by box.ours.example; 17:04:12"]))
   expect tab.texts(css(".my-servers .primary")) == ["Mark ours.example as mine"]
   tab.paste("Paste raw headers", paste_of(from_another_customer("2603:10a6:99::1")))
-  tab.type("Add your servers", "outlook.com, 2603:1080::/25")
-  tab.press("enter")
+  add_servers(tab, "outlook.com, 2603:1080::/25")
   expect tab.count(css(".hop.unverified")) == 0
   expect tab.texts(css(".my-servers .primary")) == ["My mail is on Microsoft 365"]
 }
@@ -152,8 +149,7 @@ test "one service can be picked and the other typed, and neither is then suggest
   tab.paste("Paste raw headers", paste_of(google_lines))
   expect tab.count(css(".hop.unverified")) == 3
   expect tab.texts(css(".my-servers .primary")) == ["My mail is on Google Workspace"]
-  tab.type("Add your servers", "google workspace")
-  tab.press("enter")
+  add_servers(tab, "google workspace")
   expect tab.texts(css(".hop.unverified .node")) == ["1"]
   tab.type("Add your servers", "Workspace")
   expect tab.count(css("[role=option], .chip .danger, .my-servers .primary")) == 0
@@ -162,8 +158,7 @@ test "one service can be picked and the other typed, and neither is then suggest
 test "our filter in front of a service may be forged until its address is marked" {
   address = each("93.184.216.34", "10.0.0.4")
   tab = open_tab("/")
-  tab.type("Add your servers", "Microsoft 365, ours.example")
-  tab.press("enter")
+  add_servers(tab, "Microsoft 365, ours.example")
   tab.paste("Paste raw headers", paste_of(through_our_filter(address)))
   expect tab.texts(css(".hop.unverified:has(.lookalike) .node")) == ["1"]
   expect tab.has_text(css(".summary .alert"), "may be forged")
@@ -175,8 +170,7 @@ test "our filter in front of a service may be forged until its address is marked
 
 test "an address isn't offered for marking when the entrance would still not vouch" {
   tab = open_tab("/")
-  tab.type("Add your servers", "Microsoft 365, ours.example")
-  tab.press("enter")
+  add_servers(tab, "Microsoft 365, ours.example")
   tab.paste("Paste raw headers", paste_of(through_our_filter("2603:10a6:99::1")))
   expect tab.has_text(
     css(".lookalike"),
@@ -188,15 +182,9 @@ test "an address isn't offered for marking when the entrance would still not vou
 test "typing a server whose name is part of a service's doesn't choose the service" {
   tab = open_tab("/")
   tab.type("Paste raw headers", "Received: by work")
-  tab.type("Add your servers", "work")
-  tab.press("enter")
+  add_servers(tab, "work")
   tab.press("enter")
   expect tab.stored(:local, "my-servers") == `{"entries":["work"]}`
-}
-
-fn saved_servers(tab: BrowserTab) -> List<Text> {
-  stored = tab.stored(:local, "my-servers") else return []
-  json.decode<Map<Text, List<Text>>>(stored).get("entries") else []
 }
 
 test "Enter adds the address that she typed, and a stranger's is added only if she picks it" {
@@ -204,8 +192,7 @@ test "Enter adds the address that she typed, and a stranger's is added only if s
   tab = open_tab("/")
   tab.paste("Paste raw headers", prompt_paste.replace("by out.sender", "by box.ours"))
   tab.click("Mark ours.example as mine")
-  tab.type("Add your servers", "93.184.216.3")
-  tab.press("enter")
+  add_servers(tab, "93.184.216.3")
   expect saved_servers(tab) == ["ours.example", "93.184.216.3"]
   expect tab.texts(css(".hop.unverified:has(.lookalike) .node")) == ["1"]
   tab.type("Add your servers", "93.184.216.")
@@ -223,13 +210,10 @@ test "Enter adds the address that she typed, and a stranger's is added only if s
 test "Enter adds the domain that she typed, and a service's full name still chooses it" {
   tab = open_tab("/")
   tab.paste("Paste raw headers", prompt_paste.replace("ours.example", "yours.example"))
-  tab.type("Add your servers", "ours.example")
-  tab.press("enter")
+  add_servers(tab, "ours.example")
   expect saved_servers(tab) == ["ours.example"] and tab.count(css(".hop.unverified")) == 3
-  tab.type("Add your servers", "google workspace")
-  tab.press("enter")
-  tab.type("Add your servers", "MICROSOFT 365, a.example")
-  tab.press("enter")
+  add_servers(tab, "google workspace")
+  add_servers(tab, "MICROSOFT 365, a.example")
   expect saved_servers(tab) == ["ours.example", "Google Workspace", "Microsoft 365", "a.example"]
 }
 
@@ -247,11 +231,7 @@ test "whatever part of a suggestion she enters, and however, her servers are jus
         tab.press("down")
       }
 
-      tab.type(
-        "Add your servers",
-        if way == "after a comma" { "s{typed.size - 1}, {part}" } else { part },
-      )
-      tab.press("enter")
+      add_servers(tab, if way == "after a comma" { "s{typed.size - 1}, {part}" } else { part })
       match way {
         "twice" => tab.type("Add your servers", part)
         "corrected" => tab.press("backspace")
