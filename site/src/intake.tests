@@ -1,5 +1,6 @@
 import test_tabs { css, open_tab }
-import ./rules/fixtures { prompt_paste }
+import ./page_steps { add_servers, verified_hops }
+import ./rules/fixtures { in_full, prompt_paste }
 import ./samples { Sample }
 
 with test_tabs
@@ -136,5 +137,30 @@ test "a Date below a folded field's line of spaces is read, from a paste or a fi
 
   tab.click("Mark ours.example as mine")
   expect tab.texts(css("#verdict")) == ["It waited 9h between the sender and out.sender.example."]
-  expect tab.texts(css(".summary dd")).last() == "2 of 3" and tab.count(css(".alert")) == 0
+  expect verified_hops(tab) == "2 of 3" and tab.count(css(".alert")) == 0
+}
+
+test "a byte order mark and no-break spaces in a file hide nothing" {
+  tab = open_tab("/")
+  add_servers(tab, "ours.example")
+  report = "X-Ham-Report: Not spam.\n\u{a0}\n\u{a0}Content preview: hello"
+  text = "\u{feff}{prompt_paste}\n{report}\nDate: {in_full("01:00:00")}\n\nHello"
+  tab.add_file("late.eml", "message/rfc822", text.bytes)
+  tab.drop_files(css(".drop-zone"), ["late.eml"])
+  expect tab.texts(css("#verdict")) == ["It waited 9h between the sender and out.sender.example."]
+  expect verified_hops(tab) == "2 of 3" and tab.count(css(".alert")) == 0
+}
+
+test "a long paste keeps 200 lines past a server's line in its body, and none for plain text" {
+  set_time_limit(120s)
+  tab = open_tab("/")
+  add_servers(tab, "ours.example")
+  attachment = "{"QUJD".repeat(19)}\n".repeat(1000)
+  forwarded = "{prompt_paste}\n\nReceived: by other.example; {in_full("00:30:00")}\n{attachment}"
+  tab.paste("Paste raw headers", forwarded)
+  expect tab.value("Paste raw headers") == forwarded.lines()[..206].join("\n")
+  expect tab.has_text(css(".inbox .alert"), "1 Received line was left out, starting at line 6.")
+  tab.paste("Paste raw headers", "{prompt_paste}\n\n{attachment}Received: 10 pallets")
+  expect tab.value("Paste raw headers") == prompt_paste
+  expect tab.texts(css(".postmark span")) == ["No delay"] and tab.count(css(".alert")) == 0
 }

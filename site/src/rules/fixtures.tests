@@ -95,7 +95,7 @@ pub const prompt_paste = three_hops("10:00:00", "10:00:01", "10:00:02")
 
 pub fn after_top_line(added: Str) -> Text { prompt_paste.replace_first("\n", "\n{added}\n") }
 
-fn in_full(time: Str) -> Text {
+pub fn in_full(time: Str) -> Text {
   if time.has(' ') { time } else { "5 Jan 2027 {time} +0000" }
 }
 

@@ -1,6 +1,6 @@
 import ./fixtures {
-  google, google_lines, journey_of, microsoft, microsoft_lines, ours, paste_of, pick, prompt_paste,
-  three_hops,
+  google, google_lines, in_full, journey_of, microsoft, microsoft_lines, ours, paste_of, pick,
+  prompt_paste, three_hops,
 }
 import ./report { write_report }
 
@@ -262,4 +262,19 @@ test "a wait from the Date names a chosen service that accepted it, and no shade
   outbox = "It may have sat in the sender's outbox, or the sender's clock may be wrong."
   expect judge(journey_of(pasted, [])).detail == outbox
   expect judge(ours("{prompt_paste}\n{date}")).detail == outbox
+}
+
+test "a wait from the Date to our gateway is blamed first, and one on our servers is added" {
+  blamed = "That wait ended when your server accepted it. "
+    + "Its log will show whether it turned away earlier tries. "
+    + "It may also have sat in the sender's outbox, or the sender's clock may be wrong."
+  added = "On your own servers, it waited 3h between mx.ours.example and box.ours.example."
+  (delivered, waited, detail) =
+    each(("13:00:01", "9h", "{blamed} {added}"), ("09:58:01", "at least 8h 58m", blamed))
+  lines = three_hops("?", "10:00:01", delivered).lines().filter(it => not it.contains("from pc"))
+  expect judge(ours("{lines.join("\n")}\nDate: {in_full("01:00:01")}")) == Verdict {
+    outcome: :delayed,
+    headline: "It waited {waited} between the sender and mx.ours.example.",
+    detail,
+  }
 }

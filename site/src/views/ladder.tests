@@ -1,7 +1,7 @@
 import test_tabs { css, open_blank_tab, open_tab }
-import ../page_steps { add_servers }
+import ../page_steps { add_servers, verified_hops }
 import ../rules/fixtures {
-  from_another_customer, google_lines, microsoft_lines, paste_of, three_hops,
+  from_another_customer, google_lines, microsoft_lines, paste_of, prompt_paste, three_hops,
 }
 
 with test_tabs
@@ -151,4 +151,38 @@ test "a Gmail sender's hop only claims to be Google Workspace, even with google.
   expect tab.texts(css(".service"))
     == ["Claims to be Google Workspace", "Google Workspace", "Google Workspace"]
   expect tab.count(css(".lookalike, .summary .alert, .message-id")) == 0
+}
+
+test "a mismatch quotes a bare greeting, but the border says that it's only a greeting" {
+  tab = open_tab("/")
+  add_servers(tab, "ours.example")
+  sender = "out.sender.example (out.sender.example [93.184.216.34])"
+  tab.paste("Paste raw headers", prompt_paste.replace(sender, "relay.other.example"))
+  tab.click("Copy report")
+  report = tab.copied() else panic("no report was copied")
+  remark = "out.sender.example had it, but the next server got it from relay.other.example. "
+    + "A hop may be missing, renamed or forged."
+  expect tab.texts(css(".mismatch strong")) == ["Names don't match"]
+  expect tab.has_text(css(".mismatch"), remark) and report.contains("Names don't match. {remark}")
+  source = "from a machine calling itself relay.other.example."
+  expect tab.has_text(css(".border"), source) and report.contains("It came {source}")
+  tab.paste("Paste raw headers", prompt_paste.replace(sender, "unknown"))
+  expect tab.has_text(css(".border"), "from an unnamed machine.")
+}
+
+test "each rung says why its time isn't used" {
+  tab = open_tab("/")
+  add_servers(tab, "ours.example")
+  untimed = prompt_paste
+    .replace("; 5 Jan 2027 10:00:00 +0000", "")
+    .replace("5 Jan 2027 10:00:01 +0000", "soon")
+    .replace("10:00:02 +0000", "10:00:02")
+  tab.paste("Paste raw headers", untimed)
+  expect tab.texts(css(".hop .written")) == [
+    "It recorded no time.",
+    "Its time, “soon”, can't be read.",
+    "Its time, “5 Jan 2027 10:00:02”, has no clear zone, so it isn't used.",
+  ]
+  expect tab.texts(css("#verdict")) == ["There's no wait between servers to measure."]
+  expect tab.count(css(".timeline")) == 0 and verified_hops(tab) == "2 of 3"
 }

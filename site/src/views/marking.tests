@@ -1,5 +1,5 @@
 import test_tabs { css, open_tab }
-import ../page_steps { add_servers, saved_servers }
+import ../page_steps { add_servers, saved_servers, verified_hops }
 import ../rules/fixtures {
   from_another_customer, google_lines, microsoft_lines, paste_of, prompt_paste, through_our_filter,
 }
@@ -261,4 +261,25 @@ test "once she has picked a suggestion, Enter adds no other" {
   expect tab.texts(css("[role=option]")) == ["Google Workspace"]
   tab.press("enter")
   expect saved_servers(tab) == ["Microsoft 365"]
+}
+
+test "a server is saved as its suggestion spells it, or else as she typed it" {
+  tab = open_tab("/")
+  tab.paste("Paste raw headers", prompt_paste)
+  add_servers(tab, "  MX.Ours.Example ")
+  add_servers(tab, "  Other.Example ")
+  expect saved_servers(tab) == ["mx.ours.example", "Other.Example"]
+  expect verified_hops(tab) == "2 of 3"
+}
+
+test "unmarking a hop removes every mark that covers it and no other, and Undo restores them" {
+  tab = open_tab("/")
+  tab.paste("Paste raw headers", prompt_paste)
+  add_servers(tab, "ours.example, mx.ours.example, other.example")
+  tab.click("Hop 2 is mine")
+  expect tab.is_visible("Unmarked ours.example, mx.ours.example")
+  expect saved_servers(tab) == ["other.example"] and verified_hops(tab) == "0 of 3"
+  tab.click("Undo")
+  expect saved_servers(tab) == ["other.example", "ours.example", "mx.ours.example"]
+  expect verified_hops(tab) == "2 of 3"
 }

@@ -1,4 +1,5 @@
 import test_tabs { css, open_tab }
+import ../page_steps { verified_hops }
 import ../rules/fixtures { after_top_line, prompt_paste, three_hops }
 
 with test_tabs
@@ -140,6 +141,6 @@ test "a ticket's, a signature's and an invoice's Received text give no hop and n
   tab.paste("Paste raw headers", "{ticket}\n{signed}\n\nReceived: 10 pallets")
   tab.click("Mark ours.example as mine")
   expect tab.texts(css(".postmark span")) == ["No delay"]
-  expect tab.texts(css(".summary dd")).last() == "2 of 3"
+  expect verified_hops(tab) == "2 of 3"
   expect tab.count(css(".alert, .lookalike, .flaw")) == 0
 }
