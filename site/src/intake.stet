@@ -1,7 +1,8 @@
 // Takes in a whole message, whether it's pasted anywhere on the page or opened as a file.
 import widgets/toasts
 import ./desk
-import ./rules/headers { read_headers, without_long_body }
+import ./rules/headers { read_headers }
+import ./rules/long_body { without_long_body }
 
 // Mail servers refuse headers that are far shorter than this, so the rest of a file is its body.
 const most_file_bytes = 1_000_000

@@ -1,11 +1,8 @@
 // Finds the header fields in whatever was pasted. Headers often reach a help desk inside a ticket,
 // so they may be quoted, indented, rewrapped or double-spaced, with other text around them.
-import printf
-import unicode
 import ./clauses { begins_with_date }
+import ./safe_text { safe_to_show }
 
-const long_paste_bytes = 50_000
-const lines_kept_after_stray = 200
 const space_bytes = ascii_set(" \t")
 const margin_bytes = ascii_set(" \t>")
 const name_bytes = ascii_set_where(c => c is 'a'..='z' | 'A'..='Z' | '0'..='9' | '-' | '_' | '.')
@@ -51,23 +48,6 @@ pub fn Headers.is_empty(self) -> Bool { @fields.is_empty() and @stray_lines.is_e
 
 pub fn Headers.has_stray_above(self, field: Field) -> Bool {
   @stray_lines.any(line => line < field.first_line)
-}
-
-// An attachment would make the page's field slow. Headers that were left out are kept, so that the
-// page can warn of them and they can be put right.
-pub fn without_long_body(pasted: Str) -> Text {
-  if pasted.size < long_paste_bytes { return pasted }
-  headers = read_headers(pasted)
-  last = headers.fields.last() else return pasted
-  strays_end = headers.stray_lines.last().map(line => line + lines_kept_after_stray) else 0
-  pasted.lines().first_items(max(last.last_line, strays_end)).join("\n")
-}
-
-// A line break would add a line of the sender's to a report, and a direction mark could turn the
-// page's own words around. Hebrew and Arabic mail often has the two mild ones, so they're dropped.
-pub fn safe_to_show(text: Str) -> Text {
-  unmarked = text.replace("\u{200e}", "").replace("\u{200f}", "")
-  printf.replace_control_chars(unicode.words(unmarked).join(" "))
 }
 
 // Returns the lines that aren't blank, without their indents and quotation marks.

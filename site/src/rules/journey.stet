@@ -1,9 +1,10 @@
 // A journey is all that can be read from one paste, given the servers that are marked.
 import extra/mime
 import ./handoff { Handoff, compare }
-import ./headers { Field, read_headers, safe_to_show }
+import ./headers { Field, read_headers }
 import ./hop { Hop, climbs_the_paste, has_own_time, read_hops }
 import ./marks { Mark, chosen_service, is_signed }
+import ./safe_text { safe_to_show }
 import ./services { Service }
 import ./sightings { misses_no_address }
 import ./stamp { Reading, read_time }
