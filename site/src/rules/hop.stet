@@ -1,7 +1,8 @@
 // A hop is one server's receipt of the message, as its Received field tells it.
 import addr { Addr }
 import ./clauses { is_ambiguous, own_part, split_clauses }
-import ./headers { Field, Headers, fields_are_in_order }
+import ./fields { Field, fields_are_in_order }
+import ./headers { Headers }
 import ./host { Host, is_internal, read_address, read_host }
 import ./sender { Sender, read_sender }
 import ./services { Service, service_of }

@@ -1,7 +1,8 @@
 // A journey is all that can be read from one paste, given the servers that are marked.
 import extra/mime
+import ./fields { Field }
 import ./handoff { Handoff, compare }
-import ./headers { Field, read_headers }
+import ./headers { read_headers }
 import ./hop { Hop, climbs_the_paste, has_own_time, read_hops }
 import ./marks { Mark, chosen_service, is_signed }
 import ./safe_text { safe_to_show }
