@@ -1,6 +1,7 @@
 // The pastes and helpers that several files of tests share. Those that drive the page are in
 // ../page_steps.tests.
-import ./headers { read_headers }
+import ./fields { Field }
+import ./headers { Headers, read_headers }
 import ./hop { Hop, read_hops }
 import ./journey { Journey, read_journey }
 import ./marks { Mark, read_mark }
@@ -77,6 +78,12 @@ pub fn paste_of(lines: List<Text>) -> Text {
 // Takes the values of Received fields in the order of the journey.
 pub fn hops_from(values: List<Text>) -> List<Hop> {
   read_hops(read_headers(values.reversed().map(value => "Received: {value}").join("\n")))
+}
+
+// Reads one Received field's value just as it's given, even if it isn't like a server's.
+pub fn hop_of(value: Str) -> Hop {
+  field = Field { name: "received", value, first_line: 1, last_line: 1 }
+  read_hops(Headers { fields: [field], stray_lines: [] })[0]
 }
 
 // A message goes from its sender's server to our gateway, and then to our mailbox. The times are in

@@ -1,7 +1,7 @@
 // Compares a server's name for itself with the next server's account of who sent it the message.
 import ./hop { Hop }
 import ./host { Host, is_internal }
-import ./sender { Sender }
+import ./likeliest_sender { Sender }
 
 pub type Handoff =
   | same

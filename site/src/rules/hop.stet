@@ -4,9 +4,11 @@ import ./clauses { is_ambiguous, own_part, split_clauses }
 import ./fields { Field, fields_are_in_order }
 import ./headers { Headers }
 import ./host { Host, is_internal, read_address, read_host }
-import ./sender { Sender, read_sender }
+import ./likeliest_sender { Sender, read_likeliest_sender }
+import ./possible_senders {
+  PossibleSender, find_possible_senders, has_only_greeting, misses_no_address,
+}
 import ./services { Service, service_of }
-import ./sightings { Sighting, find_sightings, has_only_greeting, misses_no_address }
 import ./stamp { Reading, read_time }
 
 const angle_brackets = ascii_set("<>")
@@ -23,10 +25,11 @@ pub data Hop {
   is_below_stray: Bool = false,
   server: Host?,
   server_address: Addr?,
-  // There's no sender when one program passes the message to another on the same machine.
+  // This is the likeliest sender. There's none when one program passes the message to another on
+  // the same machine.
   sender: Sender?,
-  // `sender` is the likeliest reading of the line. These are all the addresses that could be its.
-  sightings: List<Sighting>,
+  // These are all the addresses that could be the sender's, however the line is read.
+  possible_senders: List<PossibleSender>,
   has_only_greeting: Bool,
   protocol: Text,
   queue_id: Text,
@@ -41,7 +44,7 @@ pub fn read_hops(headers: Headers) -> List<Hop> {
   claim result.size == received.size
   claim every i, hop in result { hop.field == received[received.size - 1 - i] }
   claim every hop in result {
-    misses_no_address(hop.field.value.lower_ascii(), hop.sightings)
+    misses_no_address(hop.field.value.lower_ascii(), hop.possible_senders)
   }
 
   claim every hop in result { has_own_time(hop) }
@@ -54,7 +57,7 @@ pub fn read_hops(headers: Headers) -> List<Hop> {
 
 fn read_hop(field: Field) -> Hop {
   claim result.field == field and has_own_time(result)
-  claim misses_no_address(field.value.lower_ascii(), result.sightings)
+  claim misses_no_address(field.value.lower_ascii(), result.possible_senders)
 
   own = own_part(field.value)
   clauses = split_clauses(own)
@@ -65,8 +68,8 @@ fn read_hop(field: Field) -> Hop {
     flaw: find_flaw(field.value, own, clauses.time),
     server: read_host(clauses.words("by").first() else ""),
     server_address: clauses.tokens("by").filter_map(token => read_address(token.text)).first(),
-    sender: if has_sender { read_sender(clauses.tokens("from")) } else { none },
-    sightings: find_sightings(field.value),
+    sender: if has_sender { read_likeliest_sender(clauses.tokens("from")) } else { none },
+    possible_senders: find_possible_senders(field.value),
     has_only_greeting: has_only_greeting(field.value),
     protocol: clauses.words("with").join(" "),
     queue_id: if is_exchange_version(id) { "" } else { id },
@@ -108,21 +111,21 @@ pub fn Hop.source(self) -> Text {
 
 // A greeting can imitate any address, so an outside one is never passed over in silence.
 pub fn Hop.other_addresses(self) -> List<Addr> {
-  addresses = Set.of(@sightings.map(seen => seen.address)).keys()
+  addresses = Set.of(@possible_senders.map(seen => seen.address)).keys()
   addresses.filter(address => not is_internal(address) and @sender?.address != address)
 }
 
 // Says whether the sender's name was looked up in a way that no greeting can imitate.
 pub fn Hop.is_lookup_sure(self) -> Bool {
   sender = @sender else return false
-  @sightings.all(seen => sender.address != seen.address or seen.lookup == sender.lookup)
+  @possible_senders.all(seen => sender.address != seen.address or seen.lookup == sender.lookup)
 }
 
 // Says whether the address that was read as the sender's is in the line only as its greeting.
 pub fn Hop.is_address_a_greeting(self) -> Bool {
   address = @sender?.address else return false
   @sender?.greeting == Host.address(address)
-    and @sightings.count(seen => seen.address == address) < 2
+    and @possible_senders.count(seen => seen.address == address) < 2
 }
 
 fn Hop.likeliest_source(self) -> Text {

@@ -5,9 +5,9 @@ import ./handoff { Handoff, compare }
 import ./headers { read_headers }
 import ./hop { Hop, climbs_the_paste, has_own_time, read_hops }
 import ./marks { Mark, chosen_service, is_signed }
+import ./possible_senders { misses_no_address }
 import ./safe_text { safe_to_show }
 import ./services { Service }
-import ./sightings { misses_no_address }
 import ./stamp { Reading, read_time }
 import ./trust { find_border, is_chosen_entrance, is_from_own_server, is_from_stranger }
 import ./waits {
@@ -55,7 +55,7 @@ pub fn read_journey(pasted: Str, marks: [Mark]) -> Journey {
 
   claim result.border == find_border(result.hops, marks)
   claim every hop in result.hops {
-    misses_no_address(hop.field.value.lower_ascii(), hop.sightings)
+    misses_no_address(hop.field.value.lower_ascii(), hop.possible_senders)
   }
 
   claim every i, hop in result.hops {

@@ -5,8 +5,8 @@ import addr { Addr }
 import ./hop { Hop }
 import ./host { Host, is_internal }
 import ./marks { Mark, chosen_service, is_marked, is_signed }
+import ./possible_senders { PossibleSender }
 import ./services { Service, service_of }
-import ./sightings { Sighting }
 
 // A hop is ordinary unless it belongs to a service that's chosen.
 type Role = ordinary | inner(service: Service, is_address_a_greeting: Bool) | entrance(Service)
@@ -30,7 +30,7 @@ pub fn find_border(hops: [Hop], marks: [Mark]) -> Size {
 
   // No choice excuses an outside address that isn't the hop's own service's, whatever its names.
   claim every i, hop in hops {
-    every seen in hop.sightings {
+    every seen in hop.possible_senders {
       if is_outsider(seen.address, seen.lookup, marks) and result < i {
         is_hosted(hop, marks) and service_of(:address(seen.address)) == hop.service()
       }
@@ -103,7 +103,7 @@ fn is_shut_entrance(hop: Hop, marks: [Mark]) -> Bool {
   :entrance(service) = role_of(hop, marks) else return false
   sender = hop.sender else return true
   if sender.address is none or hop.is_address_a_greeting() { return true }
-  sender.hosts().any(host => service_of(host) == service) or hop.sightings.any(seen => {
+  sender.hosts().any(host => service_of(host) == service) or hop.possible_senders.any(seen => {
     service_of(:address(seen.address)) == service
       or (seen.lookup is some(name) and service_of(name) == service)
   })
@@ -118,13 +118,15 @@ pub fn address_to_mark(hop: Hop, marks: [Mark]) -> Addr? {
 fn outside_address(hop: Hop, marks: [Mark]) -> Addr? {
   role = role_of(hop, marks)
   if hop.sender?.address is some(address) {
-    if not is_ours(Sighting { address, lookup: hop.sender?.lookup }, role, marks) { return address }
+    if not is_ours(PossibleSender { address, lookup: hop.sender?.lookup }, role, marks) {
+      return address
+    }
   }
 
-  hop.sightings.last_where(seen => not is_ours(seen, role, marks))?.address
+  hop.possible_senders.last_where(seen => not is_ours(seen, role, marks))?.address
 }
 
-fn is_ours(seen: Sighting, role: Role, marks: [Mark]) -> Bool {
+fn is_ours(seen: PossibleSender, role: Role, marks: [Mark]) -> Bool {
   if seen.lookup is some(name) and is_marked(name, marks) { return true }
   if is_marked(:address(seen.address), marks) { return true }
 
@@ -143,7 +145,10 @@ spec fn is_reached(hops: [Hop], index: Int, marks: [Mark]) -> Bool {
 
 // One stranger's address is enough, even if the line was read as naming another sender.
 pub spec fn is_from_stranger(hop: Hop, marks: [Mark]) -> Bool {
-  if hop.sightings.any(seen => is_stranger(seen.address, seen.lookup, hop, marks)) { return true }
+  if hop.possible_senders.any(seen => is_stranger(seen.address, seen.lookup, hop, marks)) {
+    return true
+  }
+
   sender = hop.sender else return false
   sender.address is some(address) and is_stranger(address, sender.lookup, hop, marks)
 }
@@ -189,7 +194,7 @@ pub spec fn is_from_own_server(hop: Hop, marks: [Mark]) -> Bool {
   if sender.greeting is some(greeting) and service_of(greeting) == hop.service() { return false }
   not hop.is_address_a_greeting()
     and is_own_server(address, sender.lookup, hop, marks)
-    and every seen in hop.sightings { is_own_server(seen.address, seen.lookup, hop, marks) }
+    and every seen in hop.possible_senders { is_own_server(seen.address, seen.lookup, hop, marks) }
 }
 
 spec fn is_own_server(address: Addr, lookup: Host?, hop: Hop, marks: [Mark]) -> Bool {
@@ -198,7 +203,7 @@ spec fn is_own_server(address: Addr, lookup: Host?, hop: Hop, marks: [Mark]) -> 
 }
 
 // With no service chosen, the table plays no part in who's marked or who vouches.
-pub proof fn unchosen_services_change_nothing(hop: Hop, marks: [Mark], seen: Sighting) {
+pub proof fn unchosen_services_change_nothing(hop: Hop, marks: [Mark], seen: PossibleSender) {
   require every mark in marks { mark is not :service(_) }
   claim is_signed(hop, marks) == hop.hosts().any(host => is_marked(host, marks))
   claim not is_chosen_entrance(hop, marks)

@@ -1,6 +1,7 @@
 // Finds every address in a Received line that could be the sender's. The sender's greeting is
 // copied into the line, and can imitate any clause or comment, so this doesn't rely on telling
-// those apart.
+// those apart. It guards likeliest_sender.stet, whose one answer can be fooled: a hop vouches only
+// if both readings allow it. So the two are kept separate.
 import addr { Addr }
 import ./host { Host, read_host }
 
@@ -10,23 +11,24 @@ const port_bytes = ascii_set(":0123456789")
 const version_bytes = ascii_set(".0123456789")
 
 // `lookup` is the name that the receiver found for the address in the DNS.
-pub data Sighting { address: Addr, lookup: Host? }
+pub data PossibleSender { address: Addr, lookup: Host? }
 
 type Word { start: Size, end: Size }
 
-pub fn find_sightings(value: Str) -> List<Sighting> {
+pub fn find_possible_senders(value: Str) -> List<PossibleSender> {
   claim misses_no_address(value.lower_ascii(), result)
 
   line = value.lower_ascii()
   words = split_words(line)
   by_index = last_by(line, words)
-  before_by = sightings_among(line, words[..by_index])
+  before_by = possible_senders_among(line, words[..by_index])
 
   // The rest is the receiver's account of itself, with its own address, or a version like 14.3.1.2.
   if line.starts_with("from") and not before_by.is_empty() { return before_by }
   receiver = words.get(by_index + 1) else return before_by
   versions = sendmail_versions(line, receiver)
-  before_by + sightings_among(line, words[by_index..].filter(word => not versions.has(word.start)))
+  before_by
+    + possible_senders_among(line, words[by_index..].filter(word => not versions.has(word.start)))
 }
 
 // Sendmail follows its name with the versions of its program and its settings, as in
@@ -51,16 +53,16 @@ fn last_by(line: [u8], words: [Word]) -> Size {
   words.find_last_where(word => line[word.start..word.end] == "by") else words.size
 }
 
-fn sightings_among(line: Str, words: [Word]) -> List<Sighting> {
-  claim every word in words { is_sighted(line.bytes[word.start..word.end], result) }
+fn possible_senders_among(line: Str, words: [Word]) -> List<PossibleSender> {
+  claim every word in words { is_listed(line.bytes[word.start..word.end], result) }
 
-  words.filter_map(word => sighting_at(line, word))
+  words.filter_map(word => possible_sender_at(line, word))
 }
 
-fn sighting_at(line: Str, word: Word) -> Sighting? {
+fn possible_sender_at(line: Str, word: Word) -> PossibleSender? {
   address = try address_in(line.bytes[word.start..word.end])
   lookup = lookup_beside(line[..word.start], line[word.end..])
-  Sighting { address: address.unmapped(), lookup }
+  PossibleSender { address: address.unmapped(), lookup }
 }
 
 // An address may have a label or a port, as in ip:192.0.2.1:25.
@@ -119,21 +121,21 @@ fn split_words(line: [u8]) -> List<Word> {
 }
 
 // Every address that stands anywhere before a "by" is found, whatever else the line has.
-pub spec fn misses_no_address(line: [u8], sightings: [Sighting]) -> Bool {
+pub spec fn misses_no_address(line: [u8], senders: [PossibleSender]) -> Bool {
   every by_start in 0..line.size {
     every start in 0..by_start {
       if starts_word(line, by_start)
           and word_at(line, by_start) == "by"
           and starts_word(line, start) {
-        is_sighted(word_at(line, start), sightings)
+        is_listed(word_at(line, start), senders)
       }
     }
   }
 }
 
-spec fn is_sighted(word: [u8], sightings: [Sighting]) -> Bool {
+spec fn is_listed(word: [u8], senders: [PossibleSender]) -> Bool {
   address = address_in(word) else return true
-  sightings.any(seen => seen.address == address.unmapped())
+  senders.any(seen => seen.address == address.unmapped())
 }
 
 spec fn starts_word(line: [u8], at: Int) -> Bool {

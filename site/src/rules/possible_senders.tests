@@ -1,5 +1,5 @@
 fn seen_in(value: Str) -> List<Text> {
-  find_sightings(value).map(it => "{it.lookup?.label() else "-"} {it.address}")
+  find_possible_senders(value).map(it => "{it.lookup?.label() else "-"} {it.address}")
 }
 
 test "an address is found whatever is around it" {
