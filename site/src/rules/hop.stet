@@ -99,16 +99,6 @@ pub fn Hop.label(self) -> Text { @server?.label() else "(unnamed server)" }
 
 pub fn Hop.service(self) -> Service? { service_of(try @server) }
 
-// Names whoever handed over the message, by what the server saw and not by what it was told.
-pub fn Hop.source(self) -> Text {
-  others = @other_addresses().map(address => "{address}").join(" or ")
-  if others.is_empty() {
-    @likeliest_source()
-  } else {
-    "{@likeliest_source()}, or perhaps from {others}"
-  }
-}
-
 // A greeting can imitate any address, so an outside one is never passed over in silence.
 pub fn Hop.other_addresses(self) -> List<Addr> {
   addresses = Set.of(@possible_senders.map(seen => seen.address)).keys()
@@ -126,17 +116,6 @@ pub fn Hop.is_address_a_greeting(self) -> Bool {
   address = @sender?.address else return false
   @sender?.greeting == Host.address(address)
     and @possible_senders.count(seen => seen.address == address) < 2
-}
-
-fn Hop.likeliest_source(self) -> Text {
-  sender = @sender else return "a program on the same machine"
-  match (sender.lookup, sender.address, sender.greeting) {
-    (some(name), some(address), _) if @is_lookup_sure() => "{name.label()} ({address})"
-    (some(name), some(address), _) => "{address} (said to be {name.label()})"
-    (none, some(address), _) => "{address}"
-    (_, none, some(name)) => "a machine calling itself {name.label()}"
-    (_, none, none) => "an unnamed machine"
-  }
 }
 
 // Each hop was pasted above the one before it, so no time stamp can have changed their order.

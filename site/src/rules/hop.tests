@@ -1,5 +1,6 @@
-import ./fixtures { from_clauses, hop_of, hostile_greeting, jumble }
+import ./fixtures { hop_of, jumble }
 import ./headers { read_headers }
+import ./sender_wording { sender_as_seen }
 
 test "every clause is read, and keywords in comments aren't" {
   hop = hop_of(
@@ -27,7 +28,8 @@ test "a greeting can't supply the server, the protocol, the id or the time" {
   greeting = "a {each("", "(b)")} by fake with FAKE id 666{each("", "; 5 Jan 2027 01:00 +0000")}"
   note = each("(unknown [192.0.2.1])", "[192.0.2.1]")
   hop = hop_of("from {greeting} {note} by mx with SMTP id 7 for <a by b>; 5 Jan 2027 10:00 +0000")
-  expect (hop.label(), hop.protocol, hop.queue_id, hop.source()) == ("mx", "SMTP", "7", "192.0.2.1")
+  expect (hop.label(), hop.protocol, hop.queue_id, sender_as_seen(hop))
+    == ("mx", "SMTP", "7", "192.0.2.1")
   expect hop.time.instant() == 1_799_143_200
 }
 
@@ -39,26 +41,6 @@ test "a greeting's unmatched parenthesis can't hide the receiver's name" {
     "[192.0.2.1] (helo=a) by fake ()",
   )
   expect hop_of("from {clause} by mx (Postfix); 5 Jan 2027 10:00 +0000").label() == "mx"
-}
-
-test "a source has the address that the server saw, under no name of the sender's choosing" (
-  picks: List<u8>,
-) {
-  expect hop_of("from a ([10.0.0.1]) by mx (192.0.2.1)").source() == "10.0.0.1"
-  expect hop_of("from a ([10.0.0.1]) b (192.0.2.1) by mx").source()
-    == "10.0.0.1, or perhaps from 192.0.2.1"
-  for clause in from_clauses(hostile_greeting(picks), "93.184.216.66") {
-    source = hop_of("{clause} by mx").source()
-    expect source.contains("93.184.216.66")
-    expect not source.starts_with("box.ours.example (93.184.216.66)")
-  }
-}
-
-test "a greeting can't pass itself off as where the message came from" {
-  expect hop_of("from [93.184.216.66] (helo=a(198.51.100.7)) by mx").source()
-    == "198.51.100.7, or perhaps from 93.184.216.66"
-  expect hop_of("from bank.example(HELO a) (unknown [93.184.216.66]) by mx").source()
-    == "93.184.216.66 (said to be bank.example)"
 }
 
 test "a line may lack its sender, its server, its semicolon or its time" {

@@ -1,6 +1,7 @@
 import ../samples { Sample }
 import ./fixtures { from_clauses, hostile_greeting, journey_of, jumble, ours, pick, three_hops }
 import ./report { write_report }
+import ./sender_wording { sender_as_seen }
 import ./verdict { judge }
 
 // This is midnight UTC on 5 January 2027.
@@ -197,7 +198,7 @@ test "Sendmail's version doesn't leave our gateway shaded" {
   journey = ours(lines.join("\n"))
   verified = journey.hops[journey.border..]
   expect verified.map(hop => hop.label()) == ["mx.ours.example", "box.ours.example"]
-  expect verified.map(hop => hop.source())
+  expect verified.map(hop => sender_as_seen(hop))
     == ["out.sender.example (93.184.216.34)", "a program on the same machine"]
 }
 

@@ -2,6 +2,7 @@
 import addr { Addr }
 import ./handoff { compare }
 import ./hop { Flaw, Hop }
+import ./sender_wording { sender_as_compared, sender_as_seen }
 import ./services { Service }
 import ./waits { Kind, Wait, longest_delay, senders_date }
 import ./wording { length }
@@ -84,20 +85,12 @@ fn reach(wait: Wait) -> Text? {
 pub fn explain_handoff(before: Hop, after: Hop) -> Text? {
   match compare(before, after) {
     :same | :unknown => none
-    :related => "The next server knew {before.label()} as {account_of(after)}."
+    :related => "The next server knew {before.label()} as {sender_as_compared(after)}."
     :disputed => "The sender answered to {after.sender?.greeting?.label() else before.label()}, "
-      + "but it connected from {after.source()}."
-    :different => "{before.label()} had it, but the next server got it from {account_of(after)}. "
-      + "A hop may be missing, renamed or forged."
-  }
-}
-
-// Where no name was looked up, the greeting is the name that was compared.
-fn account_of(hop: Hop) -> Text {
-  match (hop.sender?.lookup, hop.sender?.greeting, hop.sender?.address) {
-    (none, some(greeting), some(address)) => "{greeting.label()} ({address})"
-    (none, some(greeting), none) => greeting.label()
-    else => hop.source()
+      + "but it connected from {sender_as_seen(after)}."
+    :different =>
+      "{before.label()} had it, but the next server got it from {sender_as_compared(after)}. "
+        + "A hop may be missing, renamed or forged."
   }
 }
 
@@ -117,9 +110,9 @@ pub fn explain_break(index: Int, hop: Hop, outside: Addr?) -> Text {
 
   start = "Afterward, hop {index + 1}"
   address = outside
-    else return "{start} got the message from {hop.source()}, which could have written this line."
+    else return "{start} got the message from {sender_as_seen(hop)}, which could have written this line."
   source = if hop.sender?.address == address {
-    "got the message from {hop.source()}"
+    "got the message from {sender_as_seen(hop)}"
   } else {
     "may have got the message from {address}"
   }

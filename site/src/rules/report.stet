@@ -3,6 +3,7 @@ import ./journey { Journey }
 import ./remarks {
   explain_flaw, explain_handoff, explain_wait, flaw_title, name_service, title, warn_of_strays,
 }
+import ./sender_wording { sender_as_seen }
 import ./stamp { Reading }
 import ./verdict { judge }
 import ./waits { Wait }
@@ -38,7 +39,7 @@ fn hop_lines(journey: Journey, index: Int) -> List<Text> {
   }
 
   if index == journey.border {
-    lines.push("--- Trust ends here. It came from {hop.source()}. ---")
+    lines.push("--- Trust ends here. It came from {sender_as_seen(hop)}. ---")
   }
 
   service = journey.service_at(index).map(it => " ({name_service(it, index >= journey.border)})")

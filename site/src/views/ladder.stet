@@ -3,6 +3,7 @@ import icons { Icon }
 import ../desk
 import ../folding
 import ../rules/hop { Hop }
+import ../rules/sender_wording { sender_as_seen }
 import ../rules/wording { length, signed_length }
 import ../shown_zone { Zone }
 import ./gap { Gap }
@@ -50,7 +51,7 @@ view Border(hop: Hop) {
     <Icon name={icons.shield_check}/>
     <p>
       <strong>"Trust ends here. "</strong>
-      "Your server got it from {hop.source()}. Everything earlier is only claimed."
+      "Your server got it from {sender_as_seen(hop)}. Everything earlier is only claimed."
     </p>
   </li>
 }
