@@ -3,7 +3,7 @@
 import json { Json }
 import storage
 import ./rules/hop { Hop }
-import ./rules/marks { is_signed, mark_for, read_mark }
+import ./rules/marks { looks_like_ours, mark_for, read_mark }
 
 data Saved { entries: List<Text> = [] }
 Saved is Json
@@ -29,7 +29,7 @@ pub fn mark(hop: Hop) {
 
 // Returns the entries that were removed. One of them may be a domain that covered other hops too.
 pub fn unmark(hop: Hop) -> List<Text> {
-  covering = @entries.filter(entry => read_mark(entry) is some(it) and is_signed(hop, [it]))
+  covering = @entries.filter(entry => read_mark(entry) is some(it) and looks_like_ours(hop, [it]))
   @saved.change(it => it.entries.retain(entry => not covering.has(entry)))
   covering
 }

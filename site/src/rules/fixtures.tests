@@ -88,11 +88,11 @@ pub fn hop_of(value: Str) -> Hop {
 
 // A message goes from its sender's server to our gateway, and then to our mailbox. The times are in
 // that order, and a bare one is on 5 January 2027 in UTC.
-pub fn three_hops(sent: Str, accepted: Str, delivered: Str) -> Text {
+pub fn three_hops(submitted: Str, accepted: Str, delivered: Str) -> Text {
   """
     Received: from mx.ours.example (mx.ours.example [10.0.0.4]) by box.ours.example; {in_full(delivered)}
     Received: from out.sender.example (out.sender.example [93.184.216.34]) by mx.ours.example; {in_full(accepted)}
-    Received: from pc ([192.168.1.5]) by out.sender.example; {in_full(sent)}
+    Received: from pc ([192.168.1.5]) by out.sender.example; {in_full(submitted)}
     From: a@sender.example
     """
 }

@@ -4,15 +4,15 @@ import ./fields { Field }
 import ./handoff { Handoff, compare }
 import ./headers { read_headers }
 import ./hop { Hop, climbs_the_paste, has_own_time, read_hops }
-import ./marks { Mark, chosen_service, is_signed }
+import ./marks { Mark, chosen_service, looks_like_ours }
 import ./possible_senders { misses_no_address }
 import ./safe_text { safe_to_show }
 import ./services { Service }
 import ./stamp { Reading, read_time }
 import ./trust { find_border, is_chosen_entrance, is_from_own_server, is_from_stranger }
 import ./waits {
-  Wait, are_in_step, counts_in_full, head_start, is_weighed, measure, overall, run_forward,
-  senders_date,
+  Wait, are_in_step, counts_in_full, date_position, is_weighed, measure, measure_from_date, overall,
+  run_forward,
 }
 
 // The sender wrote all of this. Its date isn't a hop's, so it's no part of the overall difference.
@@ -21,8 +21,8 @@ pub data Origin {
   from: Text,
   to: Text,
   message_id: Text,
-  written_time: Text,
-  time: Reading,
+  written_date: Text,
+  date: Reading,
 }
 
 pub data Journey {
@@ -31,7 +31,8 @@ pub data Journey {
   marks: List<Mark>,
   // This is the first verified hop, or the number of hops if there's none.
   border: Size,
-  head_start: Wait?,
+  // This runs from the sender's date to the first hop that has a time.
+  date_wait: Wait?,
   waits: List<Wait>,
   overall: Int?,
   stray_lines: List<Int>,
@@ -51,7 +52,7 @@ pub fn read_journey(pasted: Str, marks: [Mark]) -> Journey {
   claim adds_up(result.hops, result.waits)
   claim result.waits.sum(wait => wait.seconds) == (result.overall else 0)
   claim (result.overall is none) == result.waits.is_empty()
-  claim is_head_start(result.head_start, result.origin.time, result.hops)
+  claim is_date_wait(result.date_wait, result.origin.date, result.hops)
 
   claim result.border == find_border(result.hops, marks)
   claim every hop in result.hops {
@@ -73,7 +74,7 @@ pub fn read_journey(pasted: Str, marks: [Mark]) -> Journey {
 
   spec hop_times = result.hops.map(hop => hop.time.instant())
   claim every wait in result.waits {
-    is_weighed(wait, hop_times, result.border, result.origin.time.instant())
+    is_weighed(wait, hop_times, result.border, result.origin.date.instant())
   }
 
   // Whatever a sender writes, it can't hide a delay between verified hops whose clocks agree.
@@ -84,7 +85,7 @@ pub fn read_journey(pasted: Str, marks: [Mark]) -> Journey {
   }
 
   // No clock, however wrong, can make a delay of more than 90 days.
-  claim (result.head_start?.real else 0) <= 90 * 86_400
+  claim (result.date_wait?.real else 0) <= 90 * 86_400
   claim every wait in result.waits { wait.real <= 90 * 86_400 }
 
   headers = read_headers(pasted)
@@ -94,17 +95,17 @@ pub fn read_journey(pasted: Str, marks: [Mark]) -> Journey {
   times = hops.map(hop => hop.time.instant())
   proof same_count(hops)
 
-  // The first time is that of the first timed hop, which keeps the proof of the head start quick.
+  // The first time is that of the first timed hop, which keeps the proof of the date's wait quick.
   prove times.find_where(time => time is not none)
     == hops.find_where(hop => hop.time is :readable(_))
-  prove is_head_start(head_start(origin.time.instant(), times), origin.time, hops)
+  prove is_date_wait(measure_from_date(origin.date.instant(), times), origin.date, hops)
   Journey {
     origin,
     hops,
     marks,
     border,
-    head_start: head_start(origin.time.instant(), times),
-    waits: measure(times, border: border, sent: origin.time.instant()),
+    date_wait: measure_from_date(origin.date.instant(), times),
+    waits: measure(times, border: border, date: origin.date.instant()),
     overall: overall(times),
     stray_lines: headers.stray_lines,
   }
@@ -118,12 +119,12 @@ spec fn is_between_hops(wait: Wait, hops: [Hop]) -> Bool {
 }
 
 // There's a wait from the sender's date to the first hop that has a time, just when there are both.
-spec fn is_head_start(found: Wait?, date: Reading, hops: [Hop]) -> Bool {
+spec fn is_date_wait(found: Wait?, date: Reading, hops: [Hop]) -> Bool {
   :readable(start) = date else return found is none
   first = hops.find_where(hop => hop.time is :readable(_)) else return found is none
   :readable(end) = hops[first].time else return false
   found is some(wait)
-    and wait.from == senders_date
+    and wait.from == date_position
     and wait.to == first
     and wait.seconds == end.instant - start.instant
     and 0 <= wait.real <= max(0, wait.seconds)
@@ -154,8 +155,8 @@ fn read_origin(fields: [Field]) -> Origin {
     to: text_of(fields, "to"),
     // Mail is traced by the id as it was written, so it isn't decoded.
     message_id: fields.first_where(it => it.name == "message-id")?.value else "",
-    written_time: text_of(fields, "date"),
-    time: read_time(text_of(fields, "date")),
+    written_date: text_of(fields, "date"),
+    date: read_time(text_of(fields, "date")),
   }
 }
 
@@ -165,10 +166,10 @@ fn text_of(fields: [Field], name: Str) -> Text {
   safe_to_show(mime.decode_header_text(field.value))
 }
 
-pub fn Journey.every_wait(self) -> List<Wait> { [@head_start].filter_map(wait => wait) + @waits }
+pub fn Journey.every_wait(self) -> List<Wait> { [@date_wait].filter_map(wait => wait) + @waits }
 
 pub fn Journey.wait_before(self, index: Int) -> Wait? {
-  if @head_start?.to == index { @head_start } else { @waits.first_where(wait => wait.to == index) }
+  if @date_wait?.to == index { @date_wait } else { @waits.first_where(wait => wait.to == index) }
 }
 
 pub fn Journey.handoff_to(self, index: Int) -> Handoff { compare(@hops[index - 1], @hops[index]) }
@@ -179,5 +180,5 @@ pub fn Journey.service_at(self, index: Int) -> Service? { chosen_service(@hops[i
 // Says whether an unverified hop bears one of the technician's names. A service's names don't
 // count, since its other customers' honest mail has them too.
 pub fn Journey.is_lookalike(self, index: Int) -> Bool {
-  index < @border and is_signed(@hops[index], @marks) and @service_at(index) is none
+  index < @border and looks_like_ours(@hops[index], @marks) and @service_at(index) is none
 }

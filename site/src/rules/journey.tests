@@ -16,7 +16,7 @@ test "the invoice's waits are measured across four time zones" {
   journey = read_journey(Sample.invoice.headers, [])
   expect journey.waits.map(wait => wait.seconds) == [3, 2, 32_492, -128, 135]
   expect journey.overall == 32_504
-  expect journey.head_start?.seconds == 6
+  expect journey.date_wait?.seconds == 6
   expect journey.origin.subject == "Invoice 2041 for €8,450, due today"
 }
 

@@ -43,8 +43,9 @@ pub fn Mark.covers(self, host: Host) -> Bool {
 
 pub fn is_marked(host: Host, marks: [Mark]) -> Bool { marks.any(mark => mark.covers(host)) }
 
-// Says whether a hop bears the name of a marked server, which isn't to say that it's genuine.
-pub fn is_signed(hop: Hop, marks: [Mark]) -> Bool {
+// Says whether a hop bears a marked name or address, or a chosen service's, which isn't to say that
+// it's genuine.
+pub fn looks_like_ours(hop: Hop, marks: [Mark]) -> Bool {
   hop.hosts().any(host => is_marked(host, marks)) or chosen_service(hop, marks) is not none
 }
 

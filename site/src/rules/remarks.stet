@@ -4,7 +4,7 @@ import ./handoff { compare }
 import ./hop { Flaw, Hop }
 import ./sender_wording { sender_as_compared, sender_as_seen }
 import ./services { Service }
-import ./waits { Kind, Wait, longest_delay, senders_date }
+import ./waits { Kind, Wait, longest_believable_wait }
 import ./wording { length }
 
 const run_on_remark = "Only the start of it was read, and it can't be verified. "
@@ -13,8 +13,9 @@ const run_on_remark = "Only the start of it was read, and it can't be verified. 
 const ambiguous_remark =
   "The sender may have supplied its name or its time, so it can't be verified."
 
-pub const too_long_remark = "A wait of over {longest_delay / 86_400} days is too long to believe, "
-  + "so a clock is probably wrong."
+pub const too_long_remark =
+  "A wait of over {longest_believable_wait / 86_400} days is too long to believe, "
+    + "so a clock is probably wrong."
 
 pub table flaw_title(flaw: Flaw) -> Str {
   :run_on    => "Another field runs into this line"
@@ -73,7 +74,7 @@ fn zone_hint(wait: Wait) -> Text? {
 }
 
 fn reach(wait: Wait) -> Text? {
-  if wait.from == senders_date {
+  if wait.starts_at_date() {
     return "This counts from the sender's date, so it isn't in the sum."
   }
 

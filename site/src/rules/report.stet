@@ -25,7 +25,7 @@ fn origin_lines(journey: Journey) -> List<Text> {
   if not origin.subject.is_empty() { lines.push("Subject: {origin.subject}") }
   if not origin.from.is_empty() { lines.push("From: {origin.from} [unverified]") }
   if not origin.message_id.is_empty() { lines.push("Message-ID: {origin.message_id} [unverified]") }
-  if origin.time != :missing { lines.push("Dated: {in_utc(origin.time)} [unverified]") }
+  if origin.date != :missing { lines.push("Dated: {in_utc(origin.date)} [unverified]") }
   lines
 }
 

@@ -106,7 +106,7 @@ spec fn is_routine(journey: Journey, first: Int, last: Int, service: Service) ->
 }
 
 spec fn follows_delay(journey: Journey, index: Int) -> Bool {
-  (journey.head_start is some(start) and start.to == index and start.kind() == :delay)
+  (journey.date_wait is some(start) and start.to == index and start.kind() == :delay)
     or journey.waits.any(wait => wait.to == index and wait.kind() == :delay)
 }
 

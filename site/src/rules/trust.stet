@@ -4,7 +4,7 @@
 import addr { Addr }
 import ./hop { Hop }
 import ./host { Host, is_internal }
-import ./marks { Mark, chosen_service, is_marked, is_signed }
+import ./marks { Mark, chosen_service, is_marked, looks_like_ours }
 import ./possible_senders { PossibleSender }
 import ./services { Service, service_of }
 
@@ -55,7 +55,7 @@ pub fn find_border(hops: [Hop], marks: [Mark]) -> Size {
   hops.size
 }
 
-fn can_be_border(hop: Hop, marks: [Mark]) -> Bool { is_signed(hop, marks) and is_intact(hop) }
+fn can_be_border(hop: Hop, marks: [Mark]) -> Bool { looks_like_ours(hop, marks) and is_intact(hop) }
 
 // The sender may have written part of a line with a flaw, and one that was left out may name a
 // stranger.
@@ -205,7 +205,7 @@ spec fn is_own_server(address: Addr, lookup: Host?, hop: Hop, marks: [Mark]) -> 
 // With no service chosen, the table plays no part in who's marked or who vouches.
 pub proof fn unchosen_services_change_nothing(hop: Hop, marks: [Mark], seen: PossibleSender) {
   require every mark in marks { mark is not :service(_) }
-  claim is_signed(hop, marks) == hop.hosts().any(host => is_marked(host, marks))
+  claim looks_like_ours(hop, marks) == hop.hosts().any(host => is_marked(host, marks))
   claim not is_chosen_entrance(hop, marks)
   claim is_stranger(seen.address, seen.lookup, hop, marks)
     == is_outsider(seen.address, seen.lookup, marks)

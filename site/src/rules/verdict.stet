@@ -2,7 +2,7 @@
 import ./journey { Journey }
 import ./remarks { dispute, left_out, too_long_remark }
 import ./services { Service }
-import ./waits { Wait, least_delay, senders_date }
+import ./waits { Wait, least_delay }
 import ./wording { length }
 
 pub table Outcome | postmark: Str {
@@ -17,14 +17,14 @@ pub data Verdict { outcome: Outcome, headline: Text, detail: Text }
 pub data Tally { real_delay: Int, disagreements: Int, mismatches: Int }
 
 pub fn judge(journey: Journey) -> Verdict {
-  spec is_any_delay = journey.head_start?.kind() == :delay
+  spec is_any_delay = journey.date_wait?.kind() == :delay
     or any wait in journey.waits { wait.kind() == :delay }
   claim (result.outcome == :delayed) == is_any_delay
 
   // The help desk is never told that there was no delay when some wait was long.
   claim if result.outcome == :prompt {
     not journey.waits.is_empty()
-      and -60 < (journey.head_start?.seconds else 0) < 60
+      and -60 < (journey.date_wait?.seconds else 0) < 60
       and every wait in journey.waits { -60 < wait.seconds < 60 }
   }
 
@@ -46,7 +46,7 @@ pub fn judge(journey: Journey) -> Verdict {
   // If the longest delay ended at the earliest verified hop, her side may have turned the message
   // away. She's told so first, wherever the delay began.
   claim every wait in journey.every_wait() {
-    if is_longest_delay(journey, wait) and ends_at_border(wait, journey) {
+    if is_sole_longest_delay(journey, wait) and ends_at_border(wait, journey) {
       result.detail.starts_with("That wait ended when")
     }
   }
@@ -145,7 +145,7 @@ fn blame(wait: Wait, journey: Journey) -> Text {
     return "It reached your servers during that wait, but they recorded no readable time for it."
   }
 
-  if wait.from == senders_date {
+  if wait.starts_at_date() {
     outbox = "sat in the sender's outbox, or the sender's clock may be wrong."
     if wait.to == border { return "{acceptance(journey)} It may also have {outbox}" }
     return "It may have {outbox}"
@@ -185,7 +185,7 @@ fn service_around(wait: Wait, journey: Journey) -> Service? {
 fn is_delay(wait: Wait) -> Bool { wait.kind() == :delay }
 
 fn account(wait: Wait, journey: Journey) -> Text {
-  from = if wait.from == senders_date { "the sender" } else { journey.hops[wait.from].label() }
+  from = if wait.starts_at_date() { "the sender" } else { journey.hops[wait.from].label() }
   "waited {real_length(wait)} between {from} and {journey.hops[wait.to].label()}"
 }
 
@@ -197,7 +197,8 @@ spec fn ends_at_border(wait: Wait, journey: Journey) -> Bool {
   wait.from < wait.to and wait.to == journey.border and journey.border < journey.hops.size
 }
 
-spec fn is_longest_delay(journey: Journey, wait: Wait) -> Bool {
+// Such a delay is the one that the headline names.
+spec fn is_sole_longest_delay(journey: Journey, wait: Wait) -> Bool {
   wait.kind() == :delay and every other in journey.every_wait() {
     other == wait or other.kind() != :delay or other.real < wait.real
   }

@@ -7,8 +7,8 @@ import ./report { write_report }
 const unset_clock = "1 Jan 1970 00:00:10 +0000"
 
 // The servers are named s1, s2 and so on, and the one at `border` is marked.
-fn journey_at(times: List<Text>, sent: Str = "?", border: Int = 0) -> Journey {
-  var pasted = "Date: 5 Jan 2027 {sent} +0000"
+fn journey_at(times: List<Text>, date: Str = "?", border: Int = 0) -> Journey {
+  var pasted = "Date: 5 Jan 2027 {date} +0000"
   for i, time in times {
     pasted = "Received: by s{i + 1}; 5 Jan 2027 {time} +0000\n{pasted}"
   }
@@ -38,19 +38,19 @@ test "the blame follows the border" {
 }
 
 test "a wait in the sender's outbox is named only if it's the longest" {
-  expect judge(journey_at(["05:00", "06:00"], sent: "01:00")).headline
+  expect judge(journey_at(["05:00", "06:00"], date: "01:00")).headline
     == "It waited 4h between the sender and s1."
-  expect judge(journey_at(["05:00", "06:00"], sent: "04:30")).headline
+  expect judge(journey_at(["05:00", "06:00"], date: "04:30")).headline
     == "It waited 1h between s1 and s2."
 }
 
 test "a wait since the sender's date isn't lost when the first hop has no time" {
-  journey = journey_at(["?", "05:00", "05:00"], sent: "01:00")
+  journey = journey_at(["?", "05:00", "05:00"], date: "01:00")
   expect judge(journey).headline == "It waited 4h between the sender and s2."
 }
 
 test "the sender isn't blamed for a wait that passed through our own untimed server" {
-  journey = journey_at(["?", "10:00"], sent: "01:00")
+  journey = journey_at(["?", "10:00"], date: "01:00")
   expect judge(journey).detail.starts_with("It reached your servers during that wait")
 }
 
@@ -59,27 +59,27 @@ test "our servers are named just when one of them had the message during the wai
   if from >= to { return }
   times: List<Text> =
     List.filled_by(4, i => if i <= from { "01:00" } else if i < to { "?" } else { "02:00" })
-  detail = judge(journey_at(times, sent: "01:00", border: border)).detail
+  detail = judge(journey_at(times, date: "01:00", border: border)).detail
   expect (detail.contains("after it reached") or detail.contains("during")) == (border < to)
 }
 
 test "a first server's wrong clock is no delay on either side of it" {
   (first, border) = each(("01:00", 1), ("01:00", 2), ("09:00", 0), ("09:00", 1), ("09:00", 2))
-  expect judge(journey_at([first, "05:00"], sent: "05:00", border: border)).outcome == :clocks
+  expect judge(journey_at([first, "05:00"], date: "05:00", border: border)).outcome == :clocks
 }
 
 test "the sender's date can't cancel a delay between verified hops, but the verdict mentions it" {
   times: List<Text> = ["01:00:00", "01:00:02", "01:58:00", "01:58:01"]
-  verdict = judge(journey_at(times, sent: "02:00:00"))
+  verdict = judge(journey_at(times, date: "02:00:00"))
   expect verdict.headline == "It waited 57m 58s between s2 and s3."
   expect verdict.detail
     == "That was after it reached your servers. "
       + "An unverified time contradicts all of this delay, so check whether hop 2's clock is slow."
-  expect judge(journey_at(times, sent: "01:10:02")).detail.contains("contradicts 10m of this delay")
-  expect judge(journey_at(times, sent: "00:59:59")).detail
+  expect judge(journey_at(times, date: "01:10:02")).detail.contains("contradicts 10m of this delay")
+  expect judge(journey_at(times, date: "00:59:59")).detail
     == "That was after it reached your servers."
-  expect judge(journey_at(times, sent: "02:00:00", border: each(2, 4))).outcome == :clocks
-  expect judge(journey_at(["01:00", "05:00"], sent: "05:00")).detail
+  expect judge(journey_at(times, date: "02:00:00", border: each(2, 4))).outcome == :clocks
+  expect judge(journey_at(["01:00", "05:00"], date: "05:00")).detail
     .contains("hop 1's clock is slow")
 }
 
@@ -98,7 +98,7 @@ test "a delay can't be ruled out when the last hop is untimed, but can when a mi
 
 test "each reason that a delay can't be ruled out is given, whatever the sender's date" {
   (first, middle, last) = (each("01:00", "?"), each("01:00", "?"), each("01:00", "?"))
-  var journey = journey_at([first, "01:00", middle, "01:00", last], sent: each("01:00", "?"))
+  var journey = journey_at([first, "01:00", middle, "01:00", last], date: each("01:00", "?"))
   var reasons = List<Text>()
   if first == "?" { reasons.push("The first hop, s1, has no readable time.") }
   if last == "?" { reasons.push("The last hop, s5, has no readable time.") }
@@ -176,7 +176,7 @@ test "the longest delay on our servers is added just when the headline names ano
   hours = picks.map(number => Int(number) % 3)
   times = List.filled_by(5, i => "{hours[..=i].sum().zero_pad(2)}:00")
   for border in 0..=5 {
-    detail = judge(journey_at(times, sent: "00:00", border: border)).detail
+    detail = judge(journey_at(times, date: "00:00", border: border)).detail
     added = detail.cut_text(" On your own servers, ").1
     (before, own) = (hours.first_items(border + 1), hours[min(border + 1, 5)..])
     if own.max() is some(most) and most > 0 and before.any(it => it >= most) {
@@ -190,7 +190,7 @@ test "the longest delay on our servers is added just when the headline names ano
 
 test "the delay that's added is chosen and given by its real length" {
   times: List<Text> = ["10:00", "20:00", "10:30", "10:30", "13:30", "12:30"]
-  expect judge(journey_at(times, sent: "00:00")).detail
+  expect judge(journey_at(times, date: "00:00")).detail
     .ends_with("it waited at least 2h between s4 and s5.")
 }
 

@@ -1,18 +1,19 @@
 // Measures the waits between hops, and tells real delays from clocks that disagree. Throughout,
 // `times` has each hop's time in the order of the journey, or none where it can't be read.
+// `date` is the time in the Date header, which the sender wrote.
 import ./stamp { Instant }
 
 // A wait counts as a delay from this many seconds.
 pub const least_delay = 60
 
 // No queue keeps a message for more seconds than this, so a longer wait is a wrong clock.
-pub const longest_delay = 90 * 86_400
+pub const longest_believable_wait = 90 * 86_400
 
 // Clocks that are merely neglected are seldom more seconds apart than this.
 const ordinary_drift = 300
 
-// This stands for the sender's own date, where the position of a hop is expected.
-pub const senders_date = -1
+// This stands for the sender's date, where the position of a hop is expected.
+pub const date_position = -1
 
 // A wait runs from one hop that has a time to the next. `real` is how many of its seconds no other
 // clock contradicts. Between verified hops only verified clocks count, or a sender could hide a
@@ -29,6 +30,8 @@ pub data Wait {
 
 pub type Kind = prompt | delay | doubtful | disagreement
 
+pub fn Wait.starts_at_date(self) -> Bool { @from == date_position }
+
 pub fn Wait.kind(self) -> Kind {
   claim (result == :disagreement) == (@seconds < 0)
   claim (result == :delay) == (@seconds >= 0 and @real >= 60)
@@ -39,11 +42,11 @@ pub fn Wait.kind(self) -> Kind {
   if @seconds >= least_delay { :doubtful } else { :prompt }
 }
 
-// No wait starts at `sent`, the sender's own date, but it can show that the first clock is slow.
+// None of these waits starts at `date`, but it can show that the first clock is slow.
 // `border` is the first verified hop.
-pub fn measure(times: [Instant?], border: Size = 0, sent: Instant? = none) -> List<Wait> {
+pub fn measure(times: [Instant?], border: Size = 0, date: Instant? = none) -> List<Wait> {
   claim every wait in result { is_measured(wait, times) }
-  claim every wait in result { is_weighed(wait, times, border, sent) }
+  claim every wait in result { is_weighed(wait, times, border, date) }
   claim if run_forward(times, border) {
     every wait in result {
       if wait.from >= border { counts_in_full(wait) }
@@ -83,7 +86,7 @@ pub fn measure(times: [Instant?], border: Size = 0, sent: Instant? = none) -> Li
     end = time else continue
     if previous is some((from, start)) {
       later = times[to + 1..]
-      agreed = uncontradicted(start, end, [sent] + times[..from], later)
+      agreed = uncontradicted(start, end, [date] + times[..from], later)
       real = if from < border {
         agreed
       } else {
@@ -100,20 +103,20 @@ pub fn measure(times: [Instant?], border: Size = 0, sent: Instant? = none) -> Li
 }
 
 // Returns the wait from the sender's date to the first hop that has a time.
-pub fn head_start(sent: Instant?, times: [Instant?]) -> Wait? {
-  claim if result is some(wait) and sent is some(start) {
+pub fn measure_from_date(date: Instant?, times: [Instant?]) -> Wait? {
+  claim if result is some(wait) and date is some(start) {
     times[wait.to] is some(end) and has_real_part(wait, start, end, [], times[wait.to + 1..])
   }
 
-  start = try sent
+  start = try date
   to = try times.find_where(time => time is not none)
   end = try times[to]
   real = uncontradicted(start, end, [], times[to + 1..])
-  believed(Wait { from: senders_date, to, seconds: end - start, real })
+  believed(Wait { from: date_position, to, seconds: end - start, real })
 }
 
 fn believed(wait: Wait) -> Wait {
-  if wait.real <= longest_delay { return wait }
+  if wait.real <= longest_believable_wait { return wait }
   Wait { ..wait, real: 0, disputed: 0, is_too_long: true }
 }
 
@@ -191,11 +194,11 @@ spec fn is_measured(wait: Wait, times: [Instant?]) -> Bool {
 
 // The real part of a wait between verified hops comes from verified times alone. That of any other
 // wait comes from all the times.
-pub spec fn is_weighed(wait: Wait, times: [Instant?], border: Size, sent: Instant?) -> Bool {
+pub spec fn is_weighed(wait: Wait, times: [Instant?], border: Size, date: Instant?) -> Bool {
   if not (0 <= wait.from < wait.to < times.size) { return false }
   (some(start), some(end)) = (times[wait.from], times[wait.to]) else return false
   later = times[wait.to + 1..]
-  earlier = [sent] + times[..wait.from]
+  earlier = [date] + times[..wait.from]
   if wait.from < border {
     return wait.disputed == 0 and has_real_part(wait, start, end, earlier, later)
   }

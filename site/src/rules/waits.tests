@@ -25,13 +25,13 @@ test "a fast clock isn't a delay, even if it stamps twice" {
 test "a slow clock isn't a delay" { expect kinds([3600, 2, 3605]) == [:disagreement, :doubtful] }
 
 test "the sender's date shows up a slow first clock" {
-  expect measure([2, 3605], border: each(1, 2), sent: 3600)
+  expect measure([2, 3605], border: each(1, 2), date: 3600)
     == [Wait { from: 0, to: 1, seconds: 3603, real: 5 }]
 }
 
 test "an unverified time can dispute a wait between verified hops, but can't shorten it" {
   verified = Wait { from: 1, to: 2, seconds: 3603, real: 3603, disputed: 3598 }
-  expect measure([none, 2, 3605], border: 1, sent: 3600) == [verified]
+  expect measure([none, 2, 3605], border: 1, date: 3600) == [verified]
   expect measure([3600, 2, 3605], border: 1).last() == verified
 }
 
@@ -47,15 +47,15 @@ test "a clock that's years out doesn't hide a delay elsewhere" {
 test "none of a wait is real if over 90 days of it would be, whoever timed it" {
   (limit, border) = (7_776_000, each(0, 1, 2))
   expect measure([0, limit], border: border)[0].real == limit
-  expect head_start(0, [limit])?.real == limit
+  expect measure_from_date(0, [limit])?.real == limit
   too_long = Wait { from: 0, to: 1, seconds: limit + 1, real: 0, is_too_long: true }
   expect measure([0, limit + 1], border: border) == [too_long] and too_long.kind() == :doubtful
-  expect head_start(0, [limit + 1]) == Wait { ..too_long, from: senders_date, to: 0 }
+  expect measure_from_date(0, [limit + 1]) == Wait { ..too_long, from: date_position, to: 0 }
 }
 
 test "an unverified time can't make months between verified hops believable" {
-  expect measure([0, 9_000_000], border: 2, sent: 8_000_000)[0].real == 1_000_000
-  expect measure([0, 9_000_000], border: 0, sent: 8_000_000)
+  expect measure([0, 9_000_000], border: 2, date: 8_000_000)[0].real == 1_000_000
+  expect measure([0, 9_000_000], border: 0, date: 8_000_000)
     == [Wait { from: 0, to: 1, seconds: 9_000_000, real: 0, is_too_long: true }]
 }
 

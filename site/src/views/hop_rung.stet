@@ -16,11 +16,11 @@ import ./marking { MarkHop }
 // The sender wrote the date, so it's unverified whichever servers are marked.
 pub view OriginRung() {
   <li class="origin unverified">
-    <When time={desk.journey.origin.time}/>
+    <When time={desk.journey.origin.date}/>
     <div class="rail"><span class="node"><Icon name={icons.pen_line}/></span></div>
     <div class="body">
       <div class="row"><h3>"The sender's own date"</h3><span class="badge">"Unverified"</span></div>
-      <Written time={desk.journey.origin.time} text={desk.journey.origin.written_time}/>
+      <Written time={desk.journey.origin.date} text={desk.journey.origin.written_date}/>
     </div>
   </li>
 }

@@ -19,7 +19,7 @@ pub view Ladder() {
       <ZoneChoice/>
     </header>
     <ol>
-      if desk.journey.origin.time != :missing {
+      if desk.journey.origin.date != :missing {
         <OriginRung/>
         <Gap index={0}/>
       }

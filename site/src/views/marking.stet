@@ -5,7 +5,7 @@ import widgets/toasts
 import ../desk
 import ../my_servers
 import ../rules/hop { Hop }
-import ../rules/marks { is_signed, likely_domain, mark_for, possible_marks, read_mark }
+import ../rules/marks { likely_domain, looks_like_ours, mark_for, possible_marks, read_mark }
 import ../rules/services { Service }
 
 pub view MyServers() {
@@ -76,7 +76,7 @@ view MarkDomain() {
 }
 
 pub view MarkHop(index: Int, hop: Hop) {
-  live is_mine = is_signed(hop, my_servers.marks)
+  live is_mine = looks_like_ours(hop, my_servers.marks)
 
   if @is_mine or mark_for(hop) is not none {
     <button
