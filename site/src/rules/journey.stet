@@ -105,7 +105,7 @@ pub fn read_journey(pasted: Str, marks: [Mark]) -> Journey {
     marks,
     border,
     date_wait: measure_from_date(origin.date.instant(), times),
-    waits: measure(times, border: border, date: origin.date.instant()),
+    waits: measure(times, border, origin.date.instant()),
     overall: overall(times),
     stray_lines: headers.stray_lines,
   }

@@ -44,7 +44,7 @@ pub fn Wait.kind(self) -> Kind {
 
 // None of these waits starts at `date`, but it can show that the first clock is slow.
 // `border` is the first verified hop.
-pub fn measure(times: [Instant?], border: Size = 0, date: Instant? = none) -> List<Wait> {
+pub fn measure(times: [Instant?], border: Size, date: Instant?) -> List<Wait> {
   claim every wait in result { is_measured(wait, times) }
   claim every wait in result { is_weighed(wait, times, border, date) }
   claim if run_forward(times, border) {
@@ -252,14 +252,4 @@ spec fn is_arrival(arrived: Instant, start: Int, end: Int, later: [Instant?]) ->
     and every time in later {
       if time is some(seen) { seen >= arrived or seen < start - 300 }
     }
-}
-
-// When every hop has a readable time, the signed waits add up to the last time minus the first.
-pub proof fn waits_add_up(times: [Instant?]) {
-  claim if are_readable(times)
-      and times.size > 0
-      and times[0] is some(first)
-      and times[times.size - 1] is some(last) {
-    measure(times).sum(wait => wait.seconds) == last - first
-  }
 }

@@ -1,6 +1,9 @@
-fn real_parts(times: List<Instant?>) -> List<Int> { measure(times).map(wait => wait.real) }
+// Measures a journey whose hops are all verified, and which has no date.
+fn all_verified(times: List<Instant?>) -> List<Wait> { measure(times, border: 0, date: none) }
 
-fn kinds(times: List<Instant?>) -> List<Kind> { measure(times).map(wait => wait.kind()) }
+fn real_parts(times: List<Instant?>) -> List<Int> { all_verified(times).map(wait => wait.real) }
+
+fn kinds(times: List<Instant?>) -> List<Kind> { all_verified(times).map(wait => wait.kind()) }
 
 fn hours_in(seconds: Int) -> Int? { Wait { from: 0, to: 1, seconds, real: 0 }.whole_hours() }
 
@@ -8,13 +11,13 @@ expect kinds([0, 0, 59, 119]) == [:prompt, :prompt, :delay]
 expect kinds([1, 0]) == [:disagreement]
 
 test "there's nothing to measure without two times" {
-  expect measure([]).is_empty() and overall([]) is none
-  expect measure([none, 5, none]).is_empty() and overall([none, 5, none]) is none
+  expect all_verified([]).is_empty() and overall([]) is none
+  expect all_verified([none, 5, none]).is_empty() and overall([none, 5, none]) is none
 }
 
 test "a wait reaches across hops that have no time" {
   times: List<Instant?> = [none, 10, none, 100, none]
-  expect measure(times) == [Wait { from: 1, to: 3, seconds: 90, real: 90 }]
+  expect all_verified(times) == [Wait { from: 1, to: 3, seconds: 90, real: 90 }]
   expect overall(times) == 90
 }
 
@@ -32,7 +35,7 @@ test "the sender's date shows up a slow first clock" {
 test "an unverified time can dispute a wait between verified hops, but can't shorten it" {
   verified = Wait { from: 1, to: 2, seconds: 3603, real: 3603, disputed: 3598 }
   expect measure([none, 2, 3605], border: 1, date: 3600) == [verified]
-  expect measure([3600, 2, 3605], border: 1).last() == verified
+  expect measure([3600, 2, 3605], border: 1, date: none).last() == verified
 }
 
 test "a delay beside a wrong clock keeps the part that all clocks allow" {
@@ -46,10 +49,11 @@ test "a clock that's years out doesn't hide a delay elsewhere" {
 
 test "none of a wait is real if over 90 days of it would be, whoever timed it" {
   (limit, border) = (7_776_000, each(0, 1, 2))
-  expect measure([0, limit], border: border)[0].real == limit
+  expect measure([0, limit], border: border, date: none)[0].real == limit
   expect measure_from_date(0, [limit])?.real == limit
   too_long = Wait { from: 0, to: 1, seconds: limit + 1, real: 0, is_too_long: true }
-  expect measure([0, limit + 1], border: border) == [too_long] and too_long.kind() == :doubtful
+  expect measure([0, limit + 1], border: border, date: none) == [too_long]
+    and too_long.kind() == :doubtful
   expect measure_from_date(0, [limit + 1]) == Wait { ..too_long, from: date_position, to: 0 }
 }
 
