@@ -6,7 +6,6 @@ import ./rules/journey { read_journey }
 
 pub var pasted = ""
 pub live journey = read_journey(@pasted, my_servers.marks)
-pub live border = @journey.border
 
 // What's in the field may have been mended by hand, so replacing it can always be undone.
 pub action load(headers: Text) {

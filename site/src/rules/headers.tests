@@ -68,7 +68,7 @@ test "each Received field is read or reported, in any spelling" (picks: List<[u8
 // Returns the headline, how many hops are verified, and how many lines were left out.
 fn findings(pasted: Str) -> (Text, Text, Int) {
   journey = ours(pasted)
-  verified = "{journey.hops.size - journey.border} of {journey.hops.size}"
+  verified = "{journey.verified_count()} of {journey.hops.size}"
   (judge(journey).headline, verified, journey.stray_lines.size)
 }
 

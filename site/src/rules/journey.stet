@@ -166,6 +166,11 @@ fn text_of(fields: [Field], name: Str) -> Text {
   safe_to_show(mime.decode_header_text(field.value))
 }
 
+// The sender's date comes before every hop, so its position is never verified.
+pub fn Journey.is_verified(self, position: Int) -> Bool { position >= @border }
+
+pub fn Journey.verified_count(self) -> Int { @hops.size - @border }
+
 pub fn Journey.every_wait(self) -> List<Wait> { [@date_wait].filter_map(wait => wait) + @waits }
 
 pub fn Journey.wait_before(self, index: Int) -> Wait? {
@@ -180,5 +185,5 @@ pub fn Journey.service_at(self, index: Int) -> Service? { chosen_service(@hops[i
 // Says whether an unverified hop bears one of the technician's names. A service's names don't
 // count, since its other customers' honest mail has them too.
 pub fn Journey.is_lookalike(self, index: Int) -> Bool {
-  index < @border and looks_like_ours(@hops[index], @marks) and @service_at(index) is none
+  not @is_verified(index) and looks_like_ours(@hops[index], @marks) and @service_at(index) is none
 }

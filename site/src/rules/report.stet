@@ -42,9 +42,10 @@ fn hop_lines(journey: Journey, index: Int) -> List<Text> {
     lines.push("--- Trust ends here. It came from {sender_as_seen(hop)}. ---")
   }
 
-  service = journey.service_at(index).map(it => " ({name_service(it, index >= journey.border)})")
+  is_verified = journey.is_verified(index)
+  service = journey.service_at(index).map(it => " ({name_service(it, is_verified)})")
   id = if hop.queue_id.is_empty() { "" } else { ", id {hop.queue_id}" }
-  standing = if index < journey.border { " [unverified]" } else { "" }
+  standing = if is_verified { "" } else { " [unverified]" }
   lines.push("{index + 1}. {hop.label()}{service else ""}, {in_utc(hop.time)}{id}{standing}")
   if hop.flaw is some(flaw) { lines.push("   {flaw_title(flaw)}. {explain_flaw(flaw)}") }
 

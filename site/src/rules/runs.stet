@@ -60,7 +60,7 @@ pub fn find_runs(journey: Journey) -> List<Run> {
 
 // Returns the hop's chosen service, if the hop is verified and has a readable time.
 fn routine_service(journey: Journey, index: Int) -> Service? {
-  if index < journey.border or journey.hops[index].time is not :readable(_) { return none }
+  if not journey.is_verified(index) or journey.hops[index].time is not :readable(_) { return none }
   journey.service_at(index)
 }
 

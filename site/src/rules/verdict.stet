@@ -16,6 +16,9 @@ pub data Verdict { outcome: Outcome, headline: Text, detail: Text }
 
 pub data Tally { real_delay: Int, disagreements: Int, mismatches: Int }
 
+// This is where a wait lies beside the border, which is the earliest verified hop.
+type Side = before_border | up_to_border | across_border | after_border
+
 pub fn judge(journey: Journey) -> Verdict {
   spec is_any_delay = journey.date_wait?.kind() == :delay
     or any wait in journey.waits { wait.kind() == :delay }
@@ -56,7 +59,7 @@ pub fn judge(journey: Journey) -> Verdict {
   var detail = blame(wait, journey)
   if dispute(wait) is some(doubt) { detail.add(" {doubt}") }
 
-  own_delays = journey.waits.filter(it => is_delay(it) and it.from >= journey.border)
+  own_delays = journey.waits.filter(it => is_delay(it) and journey.is_verified(it.from))
   if own_delays.max_by(it => it.real) is some(own) and own != wait {
     place = service_around(own, journey).map(it => "Inside {it.title}") else "On your own servers"
     detail.add(" {place}, it {account(own, journey)}.")
@@ -140,43 +143,56 @@ fn blind_spots(journey: Journey) -> List<Text> {
 fn blame(wait: Wait, journey: Journey) -> Text {
   claim if ends_at_border(wait, journey) { result.starts_with("That wait ended when") }
 
-  border = journey.border
-  if wait.from < border < wait.to {
-    return "It reached your servers during that wait, but they recorded no readable time for it."
+  match side_of(wait, journey) {
+    :before_border => blame_before_border(wait, journey)
+    :up_to_border => blame_up_to_border(wait, journey)
+    :across_border =>
+      "It reached your servers during that wait, but they recorded no readable time for it."
+    :after_border => blame_after_border(wait, journey)
+  }
+}
+
+fn side_of(wait: Wait, journey: Journey) -> Side {
+  if not journey.is_verified(wait.to) { return :before_border }
+  if journey.is_verified(wait.from) { return :after_border }
+  if wait.to == journey.border { :up_to_border } else { :across_border }
+}
+
+fn blame_before_border(wait: Wait, journey: Journey) -> Text {
+  if wait.starts_at_date() {
+    "It may have sat in the sender's outbox, or the sender's clock may be wrong."
+  } else if journey.verified_count() == 0 {
+    "Mark your servers to see which side of them that was."
+  } else {
+    "That was before it reached your servers, if the unverified times are true."
+  }
+}
+
+// Her side may have turned away earlier tries, so that comes first, wherever the wait began.
+fn blame_up_to_border(wait: Wait, journey: Journey) -> Text {
+  var blamed: Text = if journey.service_at(wait.to) is some(service) {
+    "That wait ended when {service.title} accepted it. "
+      + "Ask the sender whether earlier tries were turned away."
+  } else {
+    "That wait ended when your server accepted it. "
+      + "Its log will show whether it turned away earlier tries."
   }
 
   if wait.starts_at_date() {
-    outbox = "sat in the sender's outbox, or the sender's clock may be wrong."
-    if wait.to == border { return "{acceptance(journey)} It may also have {outbox}" }
-    return "It may have {outbox}"
+    blamed.add(" It may also have sat in the sender's outbox, or the sender's clock may be wrong.")
   }
 
-  if border == journey.hops.size {
-    return "Mark your servers to see which side of them that was."
-  }
-
-  if service_around(wait, journey) is some(service) { return "That was inside {service.title}." }
-  if wait.from >= border { return "That was after it reached your servers." }
-  if wait.to < border {
-    return "That was before it reached your servers, if the unverified times are true."
-  }
-
-  acceptance(journey)
+  blamed
 }
 
-// Says what to make of a wait that ended at the earliest verified hop.
-fn acceptance(journey: Journey) -> Text {
-  if journey.service_at(journey.border) is some(service) {
-    return "That wait ended when {service.title} accepted it. "
-      + "Ask the sender whether earlier tries were turned away."
-  }
-
-  "That wait ended when your server accepted it. Its log will show whether it turned away earlier tries."
+fn blame_after_border(wait: Wait, journey: Journey) -> Text {
+  service = service_around(wait, journey) else return "That was after it reached your servers."
+  "That was inside {service.title}."
 }
 
 // Returns the chosen service, if the wait runs only through its verified hops, timed or not.
 fn service_around(wait: Wait, journey: Journey) -> Service? {
-  if wait.from < journey.border { return none }
+  if not journey.is_verified(wait.from) { return none }
   service = try journey.service_at(wait.to)
   is_inside = every index in wait.from..wait.to { journey.service_at(index) == service }
   if is_inside { service } else { none }

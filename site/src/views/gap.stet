@@ -8,7 +8,10 @@ pub view Gap(index: Int) {
   live wait = desk.journey.wait_before(index)
   live start = @wait?.from else (index - 1)
 
-  <li class="gap kind-{(@wait?.kind() else :prompt).name}" class.unverified={@start < desk.border}>
+  <li
+    class="gap kind-{(@wait?.kind() else :prompt).name}"
+    class.unverified={not desk.journey.is_verified(@start)}
+  >
     <div class="amount">
       if @wait is some(wait) { {signed_length(wait.seconds)} } else { "?" }
     </div>

@@ -28,7 +28,7 @@ pub view OriginRung() {
 pub view HopRung(index: Int, hop: Hop) {
   var is_open = false
   live service = desk.journey.service_at(index)
-  live is_verified = index >= desk.border
+  live is_verified = desk.journey.is_verified(index)
 
   <li id="hop-{index + 1}" tabindex="-1" class="hop" class.unverified={not @is_verified}>
     <When time={hop.time}/>

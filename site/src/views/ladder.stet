@@ -25,7 +25,7 @@ pub view Ladder() {
       }
       for index, hop in desk.journey.hops key index {
         if index > 0 and not folding.folds.hides_wait_before(index) { <Gap index={index}/> }
-        if index == desk.border { <Border hop={hop}/> }
+        if index == desk.journey.border { <Border hop={hop}/> }
         if folding.folds.run_at(index) is some(run) and run.first == index { <RunRung run={run}/> }
         if not folding.folds.hides_hop(index) {
           <HopRung key={hop.field.value} index={index} hop={hop}/>

@@ -45,7 +45,7 @@ pub view MyServers() {
       <button class="primary" on.click={my_servers.add(service.title)}>
         "My mail is on {service.title}"
       </button>
-    } else if desk.border == desk.journey.hops.size {
+    } else if desk.journey.verified_count() == 0 {
       <MarkDomain/>
     }
   </section>

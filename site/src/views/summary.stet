@@ -8,7 +8,7 @@ import ../rules/wording { length }
 
 pub view Summary() {
   live verdict = judge(desk.journey)
-  live has_lookalike = any index in 0..desk.border { desk.journey.is_lookalike(index) }
+  live has_lookalike = any index in 0..desk.journey.hops.size { desk.journey.is_lookalike(index) }
 
   <section class="panel summary outcome-{@verdict.outcome.name}">
     <div class="postmark" aria-hidden="true">
@@ -75,6 +75,6 @@ view Figures() {
     }
     <div><dt>"Clock disagreements"</dt><dd>"{@counts.disagreements}"</dd></div>
     <div><dt>"Name mismatches"</dt><dd>"{@counts.mismatches}"</dd></div>
-    <div><dt>"Verified hops"</dt><dd>"{@hop_count - desk.border} of {@hop_count}"</dd></div>
+    <div><dt>"Verified hops"</dt><dd>"{desk.journey.verified_count()} of {@hop_count}"</dd></div>
   </dl>
 }

@@ -16,7 +16,7 @@ pub view Timeline() {
       for index, hop in desk.journey.hops key index {
         <button
           class="plain stop"
-          class.unverified={index < desk.border}
+          class.unverified={not desk.journey.is_verified(index)}
           aria-label="Go to hop {index + 1}, {hop.label()}"
           on.click={go_to(index)}
         >
@@ -38,7 +38,7 @@ view Legend() {
     for kind in Kind.all if desk.journey.waits.any(wait => wait.kind() == kind) {
       <li class="kind-{kind.name}">{remarks.title(kind)}</li>
     }
-    if desk.border > 0 { <li class="shading">"Unverified"</li> }
+    if not desk.journey.is_verified(0) { <li class="shading">"Unverified"</li> }
   </ul>
 }
 
@@ -56,7 +56,7 @@ view Plot(scale: Scale) {
     }
     for index in 0..desk.journey.hops.size {
       (x, y) = point(index, scale) else continue
-      <circle class.hollow={index < desk.border} cx={x} cy={y} r="5"/>
+      <circle class.hollow={not desk.journey.is_verified(index)} cx={x} cy={y} r="5"/>
     }
   </svg>
 }
