@@ -1,7 +1,7 @@
 // Says in words what each wait, each handoff and each fault in a paste means.
 import addr { Addr }
-import ./handoff { compare }
 import ./hop { Flaw, Hop }
+import ./journey { Journey }
 import ./sender_wording { sender_as_compared, sender_as_seen }
 import ./services { Service }
 import ./waits { Kind, Wait, longest_believable_wait }
@@ -16,6 +16,11 @@ const ambiguous_remark =
 pub const too_long_remark =
   "A wait of over {longest_believable_wait / 86_400} days is too long to believe, "
     + "so a clock is probably wrong."
+
+pub const mismatch_title = "Names don't match"
+
+// Names that differ but seem to have one owner get a remark, and aren't a mismatch.
+pub data HandoffRemark { text: Text, is_mismatch: Bool }
 
 pub table flaw_title(flaw: Flaw) -> Str {
   :run_on    => "Another field runs into this line"
@@ -82,17 +87,23 @@ fn reach(wait: Wait) -> Text? {
   "It's measured from hop {wait.from + 1}, the last one with a readable time."
 }
 
-// Returns none if the names match, or can't be compared.
-pub fn explain_handoff(before: Hop, after: Hop) -> Text? {
-  match compare(before, after) {
-    :same | :unknown => none
+// Returns none for the first hop, and if the names match or can't be compared.
+pub fn explain_handoff(journey: Journey, index: Int) -> HandoffRemark? {
+  if index == 0 { return none }
+  before = journey.hops[index - 1]
+  after = journey.hops[index]
+  handoff = journey.handoff_to(index)
+  text = match handoff {
+    :same | :unknown => return none
     :related => "The next server knew {before.label()} as {sender_as_compared(after)}."
     :disputed => "The sender answered to {after.sender?.greeting?.label() else before.label()}, "
       + "but it connected from {sender_as_seen(after)}."
-    :different =>
-      "{before.label()} had it, but the next server got it from {sender_as_compared(after)}. "
-        + "A hop may be missing, renamed or forged."
+    :different => "{before.label()} had it, "
+      + "but the next server got it from {sender_as_compared(after)}. "
+      + "A hop may be missing, renamed or forged."
   }
+
+  HandoffRemark { text, is_mismatch: handoff.is_mismatch() }
 }
 
 pub fn name_service(service: Service, is_verified: Bool) -> Text {

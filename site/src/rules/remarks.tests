@@ -1,13 +1,17 @@
-import ./fixtures { hops_from }
+import ./fixtures { hops_from, journey_of }
+
+fn remark_on(before: Str, after: Str) -> Text? {
+  explain_handoff(journey_of("Received: {after}\nReceived: {before}", []), 1)?.text
+}
 
 test "a mismatch quotes the name that failed to match, and not just its address" {
-  hops = hops_from(["by a.example", "from b.example (192.0.2.1) by c.example"])
-  expect explain_handoff(hops[0], hops[1])?.contains("from b.example (192.0.2.1).") == true
+  remark = remark_on("by a.example", "from b.example (192.0.2.1) by c.example")
+  expect remark?.contains("from b.example (192.0.2.1).") == true
 }
 
 test "a disputed handoff quotes the greeting that was given" {
-  hops = hops_from(["by a.bank.example", "from b.bank.example (x.isp.example [192.0.2.1]) by c"])
-  expect explain_handoff(hops[0], hops[1])
+  remark = remark_on("by a.bank.example", "from b.bank.example (x.isp.example [192.0.2.1]) by c")
+  expect remark
     == "The sender answered to b.bank.example, but it connected from x.isp.example (192.0.2.1)."
 }
 

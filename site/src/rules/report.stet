@@ -1,7 +1,8 @@
 // Writes the findings as plain text, for a ticket. Its times are in UTC, like most servers' logs.
 import ./journey { Journey }
 import ./remarks {
-  explain_flaw, explain_handoff, explain_wait, flaw_title, name_service, title, warn_of_strays,
+  explain_flaw, explain_handoff, explain_wait, flaw_title, mismatch_title, name_service, title,
+  warn_of_strays,
 }
 import ./sender_wording { sender_as_seen }
 import ./stamp { Reading }
@@ -33,9 +34,8 @@ fn hop_lines(journey: Journey, index: Int) -> List<Text> {
   hop = journey.hops[index]
   var lines = List<Text>()
   if journey.wait_before(index) is some(wait) { lines.push(wait_line(wait)) }
-  is_mismatch = index > 0 and journey.handoff_to(index).is_mismatch()
-  if is_mismatch and explain_handoff(journey.hops[index - 1], hop) is some(remark) {
-    lines.push("   Names don't match. {remark}")
+  if explain_handoff(journey, index) is some(remark) and remark.is_mismatch {
+    lines.push("   {mismatch_title}. {remark.text}")
   }
 
   if index == journey.border {

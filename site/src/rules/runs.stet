@@ -1,6 +1,6 @@
 // A run is a stretch of a service's routine hops, which the ladder folds into one rung.
 import ./journey { Journey }
-import ./remarks { title }
+import ./remarks { mismatch_title, title }
 import ./services { Service }
 import ./waits { Kind }
 
@@ -16,7 +16,7 @@ pub fn Run.warnings(self, journey: Journey) -> List<Text> {
   kinds = journey.waits.filter(wait => @first < wait.to <= @last).map(wait => wait.kind())
   clocks = Kind.all.filter(kind => kind != :prompt and kinds.has(kind)).map(it => Text(title(it)))
   has_mismatch = any index in @first + 1..=@last { journey.handoff_to(index).is_mismatch() }
-  if has_mismatch { clocks + ["Names don't match"] } else { clocks }
+  if has_mismatch { clocks + [mismatch_title] } else { clocks }
 }
 
 pub fn find_runs(journey: Journey) -> List<Run> {

@@ -24,18 +24,17 @@ pub view Gap(index: Int) {
       } else {
         <p class="meaning">"This wait can't be measured by itself."</p>
       }
-      if index > 0 { <Names index={index}/> }
+      <Names index={index}/>
     </div>
   </li>
 }
 
 view Names(index: Int) {
-  remark =
-    remarks.explain_handoff(desk.journey.hops[index - 1], desk.journey.hops[index]) else return
+  remark = remarks.explain_handoff(desk.journey, index) else return
 
-  if desk.journey.handoff_to(index).is_mismatch() {
-    <p class="note mismatch"><strong>"Names don't match"</strong>{remark}</p>
+  if remark.is_mismatch {
+    <p class="note mismatch"><strong>{remarks.mismatch_title}</strong>{remark.text}</p>
   } else {
-    <p class="muted related">{remark}</p>
+    <p class="muted related">{remark.text}</p>
   }
 }
