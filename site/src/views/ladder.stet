@@ -6,8 +6,10 @@ import ../rules/hop { Hop }
 import ../rules/sender_wording { sender_as_seen }
 import ../rules/wording { length, signed_length }
 import ../shown_zone { Zone }
+import ./date_rung { DateRung }
 import ./gap { Gap }
-import ./hop_rung { HopRung, OriginRung, RunRung }
+import ./hop_rung { HopRung }
+import ./run_rung { RunRung }
 
 pub view Ladder() {
   <section class="panel ladder">
@@ -20,7 +22,7 @@ pub view Ladder() {
     </header>
     <ol>
       if desk.journey.origin.date != :missing {
-        <OriginRung/>
+        <DateRung/>
         <Gap index={0}/>
       }
       for index, hop in desk.journey.hops key index {

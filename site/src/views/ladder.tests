@@ -98,7 +98,7 @@ test "a hop's details don't present a greeting as what the server saw" {
 test "the sum shows each wait between hops, and leaves out the sender's date" {
   tab = open_tab("/")
   tab.click("The wrong clock")
-  expect tab.texts(css(".origin .when strong")) == ["14:20:01"]
+  expect tab.texts(css(".date .when strong")) == ["14:20:01"]
   expect tab.texts(css(".sum > *")) == ["+3h 3s", "−2h 59m 56s", "+2s", "= 9s"]
   expect tab.is_visible("The waits add up to the time from hop 1 to hop 4.")
 }
