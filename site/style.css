@@ -36,9 +36,6 @@ p { margin: 0 }
 
 .panel h2 { font-size: 1.3rem }
 
-/* This option only stands for the text in the field. marking.css can't reach a widget's elements. */
-[role="option"]:has(.as-typed) { display: none }
-
 @media (max-width: 40rem) {
   .panel { padding: 1rem }
 }

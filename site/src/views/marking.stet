@@ -7,6 +7,7 @@ import ../my_servers
 import ../rules/hop { Hop }
 import ../rules/marks { likely_domain, looks_like_ours, mark_for, possible_marks, read_mark }
 import ../rules/services { Service }
+import ./typed_option { OptionRow, entry_of, typed_option }
 
 pub view MyServers() {
   var search = ""
@@ -29,7 +30,7 @@ pub view MyServers() {
       on.change={choose(value)}
     >
       view row(option) {
-        <span class.as-typed={option.value.is_empty()}>{option.label}</span>
+        <OptionRow option={option}/>
       }
       view chip(entry) {
         {entry.label}
@@ -51,19 +52,18 @@ pub view MyServers() {
   </section>
 }
 
-// In a MultiSelect, Enter picks the first option unless an arrow key has moved to another. So what
-// was typed always comes first. If it isn't one of the suggestions, it's a hidden option with only
-// a label, since one whose value has been chosen would be left out of the list.
+// Enter picks the first option, so what she typed comes first. If it's one of the suggestions, that
+// one's spelling is used.
 fn options_for(typed: Str, suggestions: [Text]) -> List<Option> {
   if suggestions.is_empty() { return [] }
   same = suggestions.first_where(it => it.equals_no_case_ascii(typed))
-  first = same.map(as_option) else Option { value: "", label: typed }
+  first = same.map(as_option) else typed_option(typed)
   [first] + suggestions.filter(it => it != first.value).map(as_option)
 }
 
 fn choose(options: [Option]) {
-  entries = options.map(option => if option.value.is_empty() { option.label } else { option.value })
-  if not my_servers.set_entries(Set.of(entries.filter(it => not it.is_empty())).keys()) {
+  entries = options.map(entry_of).filter(entry => not entry.is_empty())
+  if not my_servers.set_entries(Set.of(entries).keys()) {
     toasts.show("That looks like headers, so it wasn't added to your servers.")
   }
 }

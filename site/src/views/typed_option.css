@@ -1,0 +1,1 @@
+:global([role="option"]:has(.typed-option)) { display: none }
