@@ -5,6 +5,7 @@ import ./headers { Headers, read_headers }
 import ./hop { Hop, read_hops }
 import ./journey { Journey, read_journey }
 import ./marks { Mark, read_mark }
+import ./verdict { judge }
 
 pub const microsoft = "Microsoft 365"
 pub const google = "Google Workspace"
@@ -99,6 +100,21 @@ pub fn three_hops(submitted: Str, accepted: Str, delivered: Str) -> Text {
 
 // With ours.example marked, this has no delay, and two of its three hops are verified.
 pub const prompt_paste = three_hops("10:00:00", "10:00:01", "10:00:02")
+
+// Adding this date to `prompt_paste` gives this headline.
+pub const early_date = "Date: 5 Jan 2027 01:00:00 +0000"
+pub const late_headline = "It waited 9h between the sender and out.sender.example."
+
+// Returns the headline, how many hops are verified, and how many lines were left out.
+pub fn findings(pasted: Str) -> (Text, Text, Int) {
+  journey = ours(pasted)
+  verified = "{journey.verified_count()} of {journey.hops.size}"
+  (judge(journey).headline, verified, journey.stray_lines.size)
+}
+
+pub fn fields_in(pasted: Str) -> List<Text> {
+  read_headers(pasted).fields.map(f => "{f.first_line}-{f.last_line} {f.name}={f.value}")
+}
 
 pub fn after_top_line(added: Str) -> Text { prompt_paste.replace_first("\n", "\n{added}\n") }
 
