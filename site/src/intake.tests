@@ -1,6 +1,6 @@
 import test_tabs { css, open_tab }
 import ./page_steps { add_servers, verified_hops }
-import ./rules/fixtures { in_full, prompt_paste }
+import ./rules/fixtures { early_date, in_full, late_headline, prompt_paste }
 import ./samples { Sample }
 
 with test_tabs
@@ -128,7 +128,7 @@ test "a Date below a folded field's line of spaces is read, from a paste or a fi
   set_time_limit(120s)
   tab = open_tab("/")
   report = "X-Ham-Report: Not spam.\n \n Content preview: hello"
-  text = "{prompt_paste}\n{report}\nDate: 5 Jan 2027 01:00:00 +0000\n\nHello"
+  text = "{prompt_paste}\n{report}\n{early_date}\n\nHello"
   tab.add_file("late.eml", "message/rfc822", text.replace("\n", "\r\n").bytes)
   match each("paste", "file") {
     "paste" => tab.paste("Paste raw headers", text)
@@ -136,7 +136,7 @@ test "a Date below a folded field's line of spaces is read, from a paste or a fi
   }
 
   tab.click("Mark ours.example as mine")
-  expect tab.texts(css("#verdict")) == ["It waited 9h between the sender and out.sender.example."]
+  expect tab.texts(css("#verdict")) == [late_headline]
   expect verified_hops(tab) == "2 of 3" and tab.count(css(".alert")) == 0
 }
 
@@ -144,10 +144,10 @@ test "a byte order mark and no-break spaces in a file hide nothing" {
   tab = open_tab("/")
   add_servers(tab, "ours.example")
   report = "X-Ham-Report: Not spam.\n\u{a0}\n\u{a0}Content preview: hello"
-  text = "\u{feff}{prompt_paste}\n{report}\nDate: {in_full("01:00:00")}\n\nHello"
+  text = "\u{feff}{prompt_paste}\n{report}\n{early_date}\n\nHello"
   tab.add_file("late.eml", "message/rfc822", text.bytes)
   tab.drop_files(css(".drop-zone"), ["late.eml"])
-  expect tab.texts(css("#verdict")) == ["It waited 9h between the sender and out.sender.example."]
+  expect tab.texts(css("#verdict")) == [late_headline]
   expect verified_hops(tab) == "2 of 3" and tab.count(css(".alert")) == 0
 }
 

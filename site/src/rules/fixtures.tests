@@ -172,3 +172,36 @@ pub fn hostile_greeting(picks: [u8]) -> Text {
   ]
   jumble(pieces, picks)
 }
+
+// This is midnight UTC on 5 January 2027.
+pub const midnight = 1_799_107_200
+
+pub type QuarterHours = Int where -48 <= it <= 56
+
+// A stop is a hop to generate. Its seconds count from `midnight`, and it may have no time.
+pub data Stop { seconds: u16?, zone: QuarterHours, is_folded: Bool }
+
+// Writes the time by hand, so that it shares nothing with the code that reads it.
+fn Stop.lines(self, name: Str) -> List<Text> {
+  seconds = @seconds else return ["Received: by {name}"]
+  local = 5 * 86_400 + Int(seconds) + @zone * 900
+  time = [local / 3600 % 24, local / 60 % 60, local % 60].map(it => it.zero_pad(2)).join(":")
+  sign = if @zone < 0 { "-" } else { "+" }
+  zone = (@zone.abs() / 4 * 100 + @zone.abs() % 4 * 15).zero_pad(4)
+  written = "{local / 86_400} Jan 2027 {time} {sign}{zone}"
+  if @is_folded {
+    ["Received: by {name};", "\t{written}"]
+  } else {
+    ["Received: by {name}; {written}"]
+  }
+}
+
+pub fn headers_for(stops: [Stop]) -> List<Text> {
+  var lines = List<Text>()
+  for i, stop in reverse stops {
+    lines += stop.lines("s{i}")
+    lines.push("X-Received: by x; 1 Jan 2020 00:00 +0000")
+  }
+
+  lines + ["Date: 2 Jan 2020 00:00 +0000"]
+}

@@ -1,4 +1,7 @@
-import ./fixtures { google, google_lines, journey_of, microsoft, microsoft_lines, paste_of }
+import ../samples { Sample }
+import ./fixtures {
+  Stop, google, google_lines, headers_for, journey_of, microsoft, microsoft_lines, paste_of, pick,
+}
 
 fn numbered_lines(report: Str) -> List<Text> {
   report.lines().filter(line => line.bytes is ['1'..='9', ..]).map(line => Text(line))
@@ -24,4 +27,47 @@ test "the report says that a service's unverified hop only claims to be its" {
   expect numbered_lines(report)[0]
     == "1. mail-f41.google.com (Claims to be Google Workspace), 5 Jan 2027 10:00:00 UTC, "
       + "id a1 [unverified]"
+}
+
+test "a paste that's cut short anywhere still gives a report of each hop" {
+  headers = Sample.forgery.headers
+  for size in 0..=headers.size {
+    journey = journey_of(headers[..size], ["harborline.example"])
+    has_servers_line = headers[..size].contains("Received: from")
+    expect journey.hops.size
+      == if has_servers_line { headers[..size].count("Received:") } else { 0 }
+    expect journey.hops.size - journey.border <= 2
+    expect write_report(journey).contains("\n{journey.hops.size}. ") == (journey.hops.size > 0)
+  }
+}
+
+test "however a paste is mangled, its report lists each Received line or counts it above the hops" (
+  stops: List<Stop>,
+  picks: List<u8>,
+) {
+  var pasted = ""
+  for i, line in headers_for(stops) {
+    pasted += line + pick(["\n", "\n", "\n\n", " ", "\n "], picks.get(i) else 0)
+  }
+
+  // The verdict takes the first two lines, and may give the number too.
+  var listed = 0, left_out = 0
+  for line in write_report(journey_of(pasted, [])).lines()[2..] {
+    if line.starts_with("{listed + 1}. ") { listed += 1 }
+    if line.words_n(3) is [count, "Received", _] {
+      left_out += count.to_int() else panic("the warning has no number")
+      expect listed == 0 and left_out > 0
+    }
+  }
+
+  expect listed + left_out == stops.size
+}
+
+test "no header can break a line of the report, or turn one around" {
+  (raw, encoded) =
+    each(("\r", "0B"), ("\u{85}", "C2=85"), ("\u{2028}", "E2=80=A8"), ("\u{202e}", "E2=80=AE"))
+  pasted = "Received: from x{raw}x by b{raw}b\n id 7{raw}7\nReceived: by a\nFrom: a{raw}a\n"
+    + "Subject: =?utf-8?Q?a={encoded}a?="
+  report = write_report(journey_of(pasted, [])).replace("\u{fffd}", "")
+  expect report.bytes.all(byte => byte is '\n' | ' '..='~')
 }

@@ -1,7 +1,11 @@
 import ./fixtures {
-  from_another_customer, from_clauses, google, google_lines, hops_from, hostile_greeting, jumble,
-  marks_of, microsoft, microsoft_entrance, microsoft_lines, ours, through_our_filter,
+  from_another_customer, from_clauses, google, google_lines, hops_from, hostile_greeting,
+  journey_of, jumble, marks_of, microsoft, microsoft_entrance, microsoft_lines, midnight, ours,
+  three_hops, through_our_filter,
 }
+import ./report { write_report }
+import ./sender_wording { sender_as_seen }
+import ./verdict { judge }
 
 const theirs = "from pc ([10.1.1.1]) by out.theirs.example"
 const gateway = "from out.theirs.example (out.theirs.example [192.0.2.1]) by mx.ours.example"
@@ -63,6 +67,17 @@ test "a local step of any Sendmail vouches, and names no address" (
   }
 }
 
+test "Sendmail's version doesn't leave our gateway shaded" {
+  var lines = three_hops("09:59:58", "10:00:00", "10:00:02").lines().map(line => Text(line))
+  lines[0] = "Received: (from root@localhost) by box.ours.example (8.17.1.9/8.17.1.9/Submit) id 2; "
+    + "5 Jan 2027 10:00:02 +0000"
+  journey = ours(lines.join("\n"))
+  verified = journey.hops[journey.border..]
+  expect verified.map(hop => hop.label()) == ["mx.ours.example", "box.ours.example"]
+  expect verified.map(hop => sender_as_seen(hop))
+    == ["out.sender.example (93.184.216.34)", "a program on the same machine"]
+}
+
 test "a stranger whose address looks like Sendmail's version still breaks the chain" {
   line = each(
     "from a (unknown [8.17.1.9]) by mx.ours.example (8.17.1.9/8.17.1.9)",
@@ -93,6 +108,19 @@ test "a simscan step vouches, whichever scanners it lists" (pid: u32, picks: Lis
       expect hops_from([step])[0].written_time == time.trim_prefix("; ")
     }
   }
+}
+
+test "a simscan line doesn't leave our gateway shaded" {
+  (ending, seconds) = each(("", none), ("; 5 Jan 2027 10:00:01 +0000", some(36_001)))
+  scan = "Received: by simscan 1.4.0 ppid: 1234, pid: 1235, t: 0.1234s "
+    + "scanners: attach: 1.4.0 clamav: 0.103.8/m:62{ending}"
+  pasted = three_hops("09:59:58", "10:00:00", "10:00:02")
+    .replace("Received: from out", "{scan}\nReceived: from out")
+  journey = ours(pasted)
+  expect (journey.hops.size, journey.border) == (4, 1)
+  expect journey.hops.all(hop => hop.flaw is none)
+  expect journey.hops[2].time.instant().map(instant => instant - midnight) == seconds
+  expect judge(journey).outcome == :prompt
 }
 
 test "simscan's words excuse no other field, no other server and no stranger" {
@@ -155,6 +183,60 @@ test "no greeting gets a stranger's line verified, in any server's style" (picks
     for clause in from_clauses(hostile_greeting(picks), address) {
       line = "{clause} by mx.ours.example (10.0.0.2); 5 Jan 2027 10:00 +0000"
       expect 1 <= border([forged, line, mailbox], ["ours.example"]) <= 2
+    }
+  }
+}
+
+test "no greeting changes the name or the time of a verified hop" (picks: List<u8>) {
+  for clause in from_clauses(hostile_greeting(picks), "93.184.216.66") {
+    pasted = "Received: {clause} by mx.ours.example; 5 Jan 2027 00:00 +0000"
+    journey = ours(pasted)
+    for hop in journey.hops[journey.border..] {
+      expect hop.label() == "mx.ours.example" and hop.time.instant() == midnight
+    }
+  }
+}
+
+test "what a sender puts after the gateway's name can't invent a delay between our servers" {
+  ending = each(
+    "; 5 Jan 2027 10:00 +0000\nX+A: ; 5 Jan 2027 01:00 +0000",
+    "; 5 Jan 2027 10:00 GMT\n+09:00",
+    `; 5 Jan 2027 10:00 +0000 (envelope-from ");5 Jan 2027 01:00 +0000("@evil.example)`,
+  )
+  pasted = "Received: from mx (10.0.0.2) by box.ours.example; 5 Jan 2027 10:00 +0000\n"
+    + "Received: from a (unknown [93.184.216.66]) by mx.ours.example{ending}"
+  report = write_report(ours(pasted))
+  expect not report.contains("after it reached your servers")
+}
+
+// Each of these tries to close what the server opened, and then to write a clause or a time.
+fn hostile_ending(picks: [u8]) -> Text {
+  pieces = [") by fake ", "] by fake ", ") id 666 ", ")", "(", "; 5 Jan 2027 01:00 +0000", "+09:00"]
+  jumble(pieces, picks)
+}
+
+test "no envelope or first header changes the name, the id or the time of a verified hop" (
+  picks: List<u8>,
+) {
+  hostile = hostile_ending(picks)
+
+  // A greeting can open a comment for the ending to close, with the receiver's words inside it.
+  greeting = each("a", "a (b) by fake (", "a (b) by fake; 5 Jan 2027 01:00 +0000 (")
+  (address, time) = ("\"{hostile}\"@evil.example", "5 Jan 2027 00:00 GMT")
+  for ending in [
+    "(envelope-from <{address}>) id 7; {time}",
+    "id 7 for <{address}>; {time}",
+    "id 7; {time} (envelope-from {address})",
+    "id 7; {time}\n{hostile}",
+    "id 7; {time}\n\t{hostile}",
+    "id 7; {time}\nX+A: {hostile}",
+  ] {
+    pasted = "Received: from {greeting} (unknown [93.184.216.66]) by mx.ours.example {ending}"
+    journey = journey_of(pasted, ["ours.example", "fake"])
+    if greeting == "a" and picks.is_empty() { expect journey.border == 0 }
+    for hop in journey.hops[journey.border..] {
+      expect (hop.label(), hop.queue_id) == ("mx.ours.example", "7")
+      expect (hop.time.instant() else midnight) == midnight
     }
   }
 }
