@@ -21,8 +21,11 @@ pub fn filled_lines(pasted: Str) -> List<Line> {
   plain = pasted.replace("\u{a0}", " ").replace("\u{feff}", "")
   for index, line in plain.lines() {
     text = line.trim_start_chars(margin_bytes)
-    if not line.is_empty() and line.trim_start_chars(space_bytes).is_empty() { spaces_above += 1 }
-    if text.is_blank() { continue }
+    if text.is_blank() {
+      if not line.is_empty() and line.trim_start_chars(space_bytes).is_empty() { spaces_above += 1 }
+      continue
+    }
+
     indent = line.size - text.size
     quotes = line[..indent].count(">")
     blanks_above = index - (lines.last()?.number else 0)
