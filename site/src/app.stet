@@ -14,7 +14,7 @@ import ./views/welcome { Welcome }
 
 const config = site.Config { base: "./" }
 
-// The headers are never sent or saved, and reach the clipboard only in a report.
+// Nothing is sent, only her list of servers is saved, and only a report reaches the clipboard.
 claim never uses network
 
 claim never uses Storage except [

@@ -1,7 +1,21 @@
 import test_tabs { css, open_tab }
+import ./page_steps { add_servers, verified_hops }
 import ./samples { Sample }
 
 with test_tabs
+
+const readme: Str = embed "../../README.md"
+
+test "README.md's example gives the verdict that it shows" {
+  tab = open_tab("/")
+  tab.paste("The late invoice", readme.split_text("```\n").list()[1])
+  expect readme.contains("Type `ours.example` under")
+  add_servers(tab, "ours.example")
+  quoted = readme.lines().filter_map(line => line.strip_prefix("> ")).map(line => Text(line))
+  expect tab.texts(css("#verdict, .detail")) == quoted
+  expect tab.texts(css(".hop.unverified .node")) == ["1"] and verified_hops(tab) == "2 of 3"
+  expect tab.count(css(".alert, .mismatch")) == 0
+}
 
 test "headers can be pasted, replaced and cleared" {
   tab = open_tab("/")
